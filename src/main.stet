@@ -1,0 +1,52 @@
+// forsale FOLDER
+//
+// Loads a syndicate's records, and shows them on the terminal until the user quits.
+import cli
+import io
+import screen_io { ScreenIo }
+import system
+import terminal
+import extra/term_ui as ui
+import ./app { App }
+import ./load
+import ./view
+
+// Shows which comics and columns a newspaper can still buy.
+data Options {
+  folder: cli.File,  // has circulation.csv
+}
+
+Options is cli.Cli { folder as "FOLDER" }
+
+// How long the program has to finish after a signal such as SIGTERM.
+const time_to_stop = 5s
+
+// Takes over the terminal, runs the view until it ends, and then puts the terminal back.
+fn run_on_screen(edit app: App) -> ui.Ending {
+  (ending, received) = terminal.full_screen(time_to_stop, screen => with ScreenIo = screen.io() {
+    ui.run(edit app, (edit draft, edit provider) => with ui.View = edit provider {
+      view.show(edit draft)
+    })
+  })
+
+  // If a signal stopped the program, it exits by that signal once main has returned.
+  if received is some(signal) { Signals.exit_with_signal(signal) }
+  ending
+}
+
+fn main() -> u8 {
+  options = cli.read<Options>("forsale") catch e { return cli.report(e) }
+  syndicate = load.read_folder(options.folder.path()) catch e {
+    return io.report(1, "forsale: {system.unquoted_line("{e}")}")
+  }
+
+  var app = App.new(syndicate)
+  ending = run_on_screen(edit app) catch e {
+    return io.report(1, "forsale: can't use the terminal: {e}")
+  }
+
+  match ending {
+    :quit => 0
+    :interrupted => 130  // as a shell reports Ctrl-C
+  }
+}

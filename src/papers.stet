@@ -1,0 +1,39 @@
+// Newspapers, and the copies that they sell in each county.
+
+pub type Copies = Int where it >= 0
+
+pub table Edition | title: Str {
+  weekday         | "weekday"
+  sunday          | "Sunday"
+}
+
+pub type CountyError = listed_twice | too_many_copies
+
+// The copies that one edition of a paper sells.
+pub type Circulation { pub readonly by_county: Map<Text, Copies>, pub readonly total: Copies }
+  claim @total == @by_county.values().sum()
+
+pub fn Circulation.new() -> Circulation { Circulation { by_county: Map(), total: 0 } }
+
+pub fn Circulation.add(edit self, county: Str, copies: Copies) {
+  if @by_county.has(county) { fail CountyError.listed_twice }
+  total = @total.checked_add(copies) else fail CountyError.too_many_copies
+  @by_county[county] = copies
+  @total = total
+}
+
+pub fn Circulation.copies_in(self, county: Str) -> Copies { @by_county.get(county) else 0 }
+
+// A paper is identified by its name.
+pub data Paper { name: Text, weekday: Circulation, sunday: Circulation }
+
+pub fn Paper.new(name: Str) -> Paper {
+  Paper { name, weekday: Circulation.new(), sunday: Circulation.new() }
+}
+
+pub fn Paper.circulation(self, edition: Edition) -> read Circulation {
+  match edition {
+    :weekday => @weekday
+    :sunday => @sunday
+  }
+}
