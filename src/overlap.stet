@@ -1,0 +1,63 @@
+// How much of its readership a paper shares with another.
+import ./papers { Circulation, Copies }
+
+pub type Hundredths = Decimal(2)
+pub type Percent = Hundredths where 0 <= it <= 100
+
+// A Percent counts in hundredths, so this many of its units make the whole.
+const units_in_whole = 10_000
+
+// In each county, two papers share the smaller of their sales.
+pub spec fn copies_in_common(holder: Circulation, other: Circulation) -> Int {
+  holder.by_county.entry_list()
+    .sum(county => min(county.value, other.by_county.get(county.key) else 0))
+}
+
+// Whether shared / total > limit / 100, multiplied out so that nothing is rounded.
+pub spec fn shares_more_than(holder: Circulation, other: Circulation, limit: Percent) -> Bool {
+  copies_in_common(holder, other) * 100 * 100 > limit.units * holder.by_county.values().sum()
+}
+
+pub fn shared_copies(holder: Circulation, other: Circulation) -> Copies {
+  claim result == copies_in_common(holder, other)
+  claim result <= holder.total
+
+  var shared = 0
+  for county, copies in holder.by_county { shared += min(copies, other.copies_in(county)) }
+  shared
+}
+
+pub fn exceeds(holder: Circulation, other: Circulation, limit: Percent) -> Bool {
+  claim result == shares_more_than(holder, other, limit)
+
+  i128(shared_copies(holder, other)) * units_in_whole > i128(holder.total) * limit.units
+}
+
+// This is only for display. It rounds up, so that a share that's over a limit never looks equal to
+// that limit.
+pub fn shown_percent(shared: Copies, total: Copies) -> Percent {
+  require shared <= total and total > 0
+  claim every limit: Percent {
+    (result > limit) == (shared * 100 * 100 > limit.units * total)
+  }
+
+  Hundredths.units(Int((i128(shared) * units_in_whole + total - 1) / total))
+}
+
+pub data SharedCounty { name: Text, holder_copies: Copies, other_copies: Copies }
+
+pub fn SharedCounty.shared(self) -> Copies { min(@holder_copies, @other_copies) }
+
+// Returns the counties where both papers sell, with the most shared copies first.
+pub fn shared_counties(holder: Circulation, other: Circulation) -> List<SharedCounty> {
+  claim result.sum(county => county.shared()) == copies_in_common(holder, other)
+
+  var counties = List<SharedCounty>()
+  for name, holder_copies in holder.by_county {
+    county = SharedCounty { name, holder_copies, other_copies: other.copies_in(name) }
+    if county.shared() > 0 { counties.push(county) }
+  }
+
+  counties.sort_by(county => -county.shared())
+  counties
+}
