@@ -7,6 +7,21 @@ pub table Edition | title: Str {
   sunday          | "Sunday"
 }
 
+// The editions that a sale, a contract or a promise covers.
+pub table Editions | title: Str {
+  both             | "weekday and Sunday"
+  weekday          | "weekday"
+  sunday           | "Sunday"
+}
+
+pub fn Editions.has(self, edition: Edition) -> Bool {
+  match self {
+    :both => true
+    :weekday => edition is :weekday
+    :sunday => edition is :sunday
+  }
+}
+
 pub type CountyError = listed_twice | too_many_copies
 
 // The copies that one edition of a paper sells.

@@ -1,0 +1,30 @@
+// Small records for the tests to share.
+import ./contracts { Contract, Promise, Sale }
+import ./papers { Copies, Paper }
+import ./periods { Day, Period }
+
+// Each row has a county, its weekday copies and its Sunday copies.
+pub fn paper(name: Str, rows: [(Str, Copies, Copies)]) -> Frozen<Paper> {
+  var made = Paper.new(name)
+  for (county, weekday, sunday) in rows {
+    made.weekday.add(county, weekday)
+    made.sunday.add(county, sunday)
+  }
+
+  Frozen.of(made)
+}
+
+// The Bugle shares 50% of the Star's weekday copies, and 30% of its Sunday ones.
+pub fn sale_to_bugle() -> Sale {
+  Sale { customer: paper("Bugle", [("Lake", 500, 600)]), editions: :both, start: 0, term: :endless }
+}
+
+pub fn star_exclusive(first: Day, last: Day) -> Contract {
+  Contract {
+    id: "S-{first}",
+    holder: paper("Star", [("Lake", 1_000, 2_000)]),
+    editions: :both,
+    period: Period { first, last },
+    promise: Promise { editions: :both, limit: 20 },
+  }
+}
