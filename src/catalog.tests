@@ -1,0 +1,122 @@
+import ./contracts { Promise }
+import ./overlap
+import ./papers { Editions }
+import ./periods { Period, end_of_calendar }
+import ./samples { paper, sale_to_bugle, star_exclusive }
+
+fn judged(signed: [Contract], sale: Sale) -> Listing {
+  judge(Frozen.of(Feature { name: "Strip", kind: :comic, contracts: signed }), sale)
+}
+
+fn standing(signed: [Contract], term: periods.Term = :endless) -> (Status, Day?) {
+  listing = judged(signed, Sale { ..sale_to_bugle(), term })
+  (listing.status, listing.free_from)
+}
+
+test "a contract counts through its last day" {
+  expect standing([]) == (:available, 0)
+  expect standing([star_exclusive(-9, -1)]) == (:available, 0)
+  expect standing([star_exclusive(-9, 0)]) == (:soon, 1)
+}
+
+test "soon is up to 90 days away" {
+  expect standing([star_exclusive(-9, 89)]) == (:soon, 90)
+  expect standing([star_exclusive(-9, 90)]) == (:blocked, 91)
+}
+
+test "a contract that starts later blocks any sale that reaches it" {
+  expect standing([star_exclusive(364, 999)], :days(364)) == (:available, 0)
+  expect standing([star_exclusive(363, 999)], :days(364)) == (:blocked, 1_000)
+  expect standing([star_exclusive(end_of_calendar, end_of_calendar)]) == (:blocked, none)
+}
+
+test "a feature isn't soon free if the next contract leaves too short a gap" {
+  signed = [star_exclusive(40, 500), star_exclusive(-9, 9)]
+  expect standing(signed, :days(30)) == (:soon, 10)
+  expect standing(signed, :days(31)) == (:blocked, 501)
+}
+
+// The model below tries each day in turn, and calls none of the program's rules. Its world has
+// three papers and two counties, and paper 0 is the customer.
+type Few = Int where 0 <= it <= 4
+type Days = Int where 0 <= it <= 70
+type PaperNumber = Int where 0 <= it <= 2
+type Figures = [[[Few; 2]; 2]; 3]  // By paper, county and edition.
+
+data Deal {
+  holder: PaperNumber,
+  carried: Editions,
+  promised: Editions?,
+  limit_quarters: Few,
+  first: Days,
+  more_days: Days?,
+}
+
+fn is_broken_on(day: Int, deal: Deal, sold: Editions, figures: Figures) -> Bool {
+  if day < deal.first or (deal.more_days is some(more) and day > deal.first + more) { return false }
+  for edition, only_other in [Editions.sunday, Editions.weekday] {
+    if sold == only_other { continue }
+    if deal.holder == 0 {
+      if deal.carried != only_other { return true }
+    } else if deal.promised is some(promised) and promised != only_other {
+      var matched = 0, total = 0
+      for county in 0..2 {
+        for number in 1..=figures[deal.holder][county][edition] {
+          total += 1
+          if number <= figures[0][county][edition] { matched += 1 }
+        }
+      }
+
+      if matched * 4 > total * deal.limit_quarters { return true }
+    }
+  }
+
+  false
+}
+
+test "a listing agrees with a day-by-day model" (
+  figures: Figures,
+  deals: [Deal; 4],
+  sold: Editions,
+  start: Days,
+  more_days: Days?,
+) {
+  horizon = 150  // Nothing starts or ends after this day.
+  press = List.filled_by(3, n => {
+    [lake, pine] = figures[n]
+    paper("{n}", [("Lake", lake[0], lake[1]), ("Pine", pine[0], pine[1])])
+  })
+
+  var signed = List<Contract>(), in_the_way = List<Text>()
+  for number, deal in deals {
+    last = if deal.more_days is some(more) { deal.first + more } else { end_of_calendar }
+    limit = overlap.Hundredths.units(2_500 * deal.limit_quarters)
+    signed.push(Contract {
+      id: "{number}",
+      holder: press[deal.holder],
+      editions: deal.carried,
+      period: Period { first: deal.first, last },
+      promise: deal.promised.map(editions => Promise { editions, limit }),
+    })
+
+    for day in start..=start + (more_days else horizon) {
+      if is_broken_on(day, deal, sold, figures) { in_the_way.push_unique("{number}") }
+    }
+  }
+
+  is_taken = List.filled_by(
+    2 * horizon + 1,
+    day => deals.any(deal => is_broken_on(day, deal, sold, figures)),
+  )
+  var free_from: Day? = none
+  for day in reverse start..horizon {
+    if not is_taken[day..day + (more_days else horizon) + 1].has(true) { free_from = day }
+  }
+
+  term: periods.Term = if more_days is some(more) { :days(more + 1) } else { :endless }
+  listing = judged(signed, Sale { customer: press[0], editions: sold, start, term })
+  expect listing.obstacles.map(contract => contract.id) == in_the_way
+  expect listing.free_from == free_from
+  expect (listing.status is :available) == in_the_way.is_empty()
+  expect (listing.status is :blocked) == (not (free_from is some(day) and day <= start + 90))
+}
