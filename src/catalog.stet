@@ -1,5 +1,7 @@
 // Divides the features into those that are available, soon to be free, and blocked.
 import ./contracts { Contract, Sale }
+import ./overlap
+import ./papers { Edition }
 import ./periods { Day }
 
 // A feature is soon to be free if putting the sale off by this many days or fewer would clear it.
@@ -52,4 +54,61 @@ pub fn judge(feature: Frozen<Feature>, sale: Sale) -> Listing {
 
   obstacles = contested.filter(contract => contract.period.overlaps(sale.period()))
   Listing { feature, status, free_from, obstacles }
+}
+
+// Lists the available features, then those that are soon free by date, and then the blocked ones.
+pub fn divide(features: [Frozen<Feature>], sale: Sale) -> List<Listing> {
+  claim result.size == features.size
+  claim every listing in result {
+    (listing.status is :available) == listing.feature.allows(sale)
+  }
+
+  var listings = features.map(feature => judge(feature, sale))
+  listings.sort_by(
+    listing => (
+      Int(listing.status),
+      if listing.status is :soon and listing.free_from is some(day) { day } else { 0 },
+    )
+  )
+  listings
+}
+
+// A paper never finds, on any day of its promise, that a rival was offered its feature.
+pub proof fn no_rival_runs_it(feature: Frozen<Feature>, sale: Sale, day: Day, edition: Edition) {
+  claim every contract in feature.contracts {
+    if judge(feature, sale).status is :available
+        and contract.holder.name != sale.customer.name
+        and contract.period.has(day)
+        and sale.period().has(day)
+        and contract.promise is some(promise)
+        and promise.editions.has(edition)
+        and sale.editions.has(edition) {
+      not overlap.shares_more_than(
+        contract.holder.circulation(edition),
+        sale.customer.circulation(edition),
+        promise.limit,
+      )
+    }
+  }
+}
+
+// Another paper's Sunday promise neither blocks nor delays a weekday sale.
+pub proof fn sunday_promise_is_harmless(
+  before: Frozen<Feature>,
+  after: Frozen<Feature>,
+  added: Contract,
+  sale: Sale,
+) {
+  require identical(after.contracts, before.contracts + [added])
+  require added.holder.name != sale.customer.name
+  require added.promise is some(promise) and promise.editions is :sunday
+  require sale.editions is :weekday
+
+  claim judge(after, sale).free_from == judge(before, sale).free_from
+  claim judge(after, sale).status == judge(before, sale).status
+}
+
+// A salesperson is never refused a feature with no contract to show for it.
+pub proof fn refusal_has_a_reason(feature: Frozen<Feature>, sale: Sale) {
+  claim (judge(feature, sale).status is :available) == judge(feature, sale).obstacles.is_empty()
 }

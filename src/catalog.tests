@@ -1,5 +1,4 @@
 import ./contracts { Promise }
-import ./overlap
 import ./papers { Editions }
 import ./periods { Period, end_of_calendar }
 import ./samples { paper, sale_to_bugle, star_exclusive }
@@ -34,6 +33,16 @@ test "a feature isn't soon free if the next contract leaves too short a gap" {
   signed = [star_exclusive(40, 500), star_exclusive(-9, 9)]
   expect standing(signed, :days(30)) == (:soon, 10)
   expect standing(signed, :days(31)) == (:blocked, 501)
+}
+
+test "the catalog is grouped, and what comes free first is listed first" {
+  features = [("A", 500), ("B", 40), ("C", -1), ("D", 5), ("E", 200), ("F", -2)].map(
+    ((name, last)) => {
+      Frozen.of(Feature { name, kind: :comic, contracts: [star_exclusive(-9, last)] })
+    }
+  )
+  names = divide(features, sale_to_bugle()).map(listing => listing.feature.name)
+  expect names == ["C", "F", "D", "B", "A", "E"]
 }
 
 // The model below tries each day in turn, and calls none of the program's rules. Its world has
