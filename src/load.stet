@@ -1,23 +1,51 @@
 // Reads the syndicate's records from a folder of CSV files.
 import io
 import unicode
-import ./papers { Copies, Paper }
+import ./catalog { Feature, Kind }
+import ./contracts { Contract, Promise }
+import ./overlap { Hundredths, Percent }
+import ./papers { Copies, Edition, Editions, Paper }
+import ./periods { Day, Period }
 import ./sheet { Sheet }
 
-// Papers by the `unicode.name_key` of their names.
+// The keys are the `unicode.name_key` of each name.
 type PaperIndex = Map<Text, Frozen<Paper>>
+type FeatureIndex = Map<Text, Frozen<Feature>>
 
-// The papers are sorted by name.
-pub data Syndicate { papers: List<Frozen<Paper>> }
+// Both lists are sorted by name.
+pub data Syndicate { papers: List<Frozen<Paper>>, features: List<Frozen<Feature>> }
 
-pub fn read_folder(folder: Path) -> Syndicate { parse(io.read_text("{folder}/circulation.csv")) }
+pub fn read_folder(folder: Path) -> Syndicate {
+  parse(
+    io.read_text("{folder}/features.csv"),
+    io.read_text("{folder}/circulation.csv"),
+    io.read_text("{folder}/contracts.csv"),
+  )
+}
 
-pub fn parse(circulation_csv: Str) -> Syndicate {
-  Syndicate { papers: in_key_order(read_circulation(circulation_csv)) }
+pub fn parse(features_csv: Str, circulation_csv: Str, contracts_csv: Str) -> Syndicate {
+  var features = read_features(features_csv)
+  holders = read_circulation(circulation_csv)
+  add_contracts(contracts_csv, holders, edit features)
+  Syndicate { papers: in_key_order(holders), features: in_key_order(features) }
 }
 
 fn in_key_order<T: Copy + Owned>(index: Map<Text, T>) -> List<T> {
   index.entry_list().sorted_by(entry => entry.key[..]).map(entry => entry.value)
+}
+
+fn read_features(text: Str) -> FeatureIndex {
+  var row = Sheet.open("features.csv", text, ["feature", "kind"]), index = FeatureIndex()
+  while row.next() {
+    name = row.required("feature")
+    kind = Kind.from_name(row.cell("kind").lower_ascii())
+      else fail row.wrong_cell("kind", "comic or column")
+    key = unicode.name_key(name)
+    if index.has(key) { fail row.mistake("{name} is listed twice") }
+    index[key] = Frozen.of(Feature { name, kind, contracts: [] })
+  }
+
+  index
 }
 
 fn read_circulation(text: Str) -> PaperIndex {
@@ -54,4 +82,68 @@ fn read_copies(row: Sheet, column: Str) -> Copies {
   }
 
   fail row.wrong_cell(column, "a whole number of copies")
+}
+
+fn add_contracts(text: Str, holders: PaperIndex, edit features: FeatureIndex) {
+  columns = ["contract", "feature", "paper", "editions", "starts", "ends", "exclusive", "limit"]
+  var row = Sheet.open("contracts.csv", text, columns)
+  while row.next() {
+    name = row.required("feature")
+    edit entry =
+      features.get(unicode.name_key(name)) else fail row.mistake("{name} isn't in features.csv")
+    contract = read_contract(row, holders)
+    entry.edit_value(feature => feature.contracts.push(contract))
+  }
+}
+
+fn read_contract(row: Sheet, holders: PaperIndex) -> Contract {
+  id = row.required("contract")
+  name = row.required("paper")
+  holder =
+    holders.get(unicode.name_key(name)) else fail row.mistake("{name} isn't in circulation.csv")
+  editions = Editions.from_name(row.cell("editions").lower_ascii())
+    else fail row.wrong_cell("editions", "weekday, sunday or both")
+  Contract { id, holder, editions, period: read_period(row), promise: read_promise(row, holder) }
+}
+
+fn read_period(row: Sheet) -> Period {
+  first = read_day(row, "starts")
+  last = if row.cell("ends").is_empty() { periods.end_of_calendar } else { read_day(row, "ends") }
+  if last < first { fail row.mistake("the contract ends before it starts") }
+  Period { first, last }
+}
+
+fn read_day(row: Sheet, column: Str) -> Day {
+  periods.parse_day(row.cell(column)) else fail row.wrong_cell(column, "a date such as 2027-03-31")
+}
+
+fn read_promise(row: Sheet, holder: Paper) -> Promise? {
+  word = row.cell("exclusive").lower_ascii()
+  if word == "none" {
+    if not row.cell("limit").is_empty() {
+      fail row.wrong_cell("limit", "blank when exclusive is none")
+    }
+
+    return none
+  }
+
+  editions =
+    Editions.from_name(word) else fail row.wrong_cell("exclusive", "weekday, sunday, both or none")
+
+  // With no figures, nobody would count as a rival, and the promise would silently stop nothing.
+  for edition in Edition.all {
+    if editions.has(edition) and holder.circulation(edition).total == 0 {
+      fail row.mistake("{holder.name} has a {edition.title} promise, but no {edition.title} copies")
+    }
+  }
+
+  Promise { editions, limit: read_limit(row) }
+}
+
+fn read_limit(row: Sheet) -> Percent {
+  if Hundredths.read(row.cell("limit").trim_suffix("%")) is some(limit) and 0 <= limit <= 100 {
+    return limit
+  }
+
+  fail row.wrong_cell("limit", "a percentage from 0 to 100, with at most two decimals")
 }

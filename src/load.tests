@@ -46,3 +46,88 @@ expect circulation_mistake("paper,county,weekday\n")
   == "circulation.csv, line 1: there's no column called \"sunday\""
 
 expect circulation_mistake("") == "circulation.csv, line 1: there's no column called \"paper\""
+
+fn with_contracts(rows: Str, features: Str = "Strip,comic") -> Syndicate {
+  parse(
+    "feature,kind\n{features}",
+    "{circulation_header}Star,Lake,10,20\nBugle,Lake,5,0",
+    "contract,feature,paper,editions,starts,ends,exclusive,limit\n{rows}",
+  )
+}
+
+test "each row of contracts is kept with its feature, even if its number is repeated" {
+  loaded = with_contracts(
+    """
+      7,STRIP,star,Both,1970-01-02,1970-01-05,Sunday,12.5%
+      7,Strip,Bugle,weekday,1970-01-01,,none,
+      """,
+    features: "Strip,comic\nAdvice,Column",
+  )
+  expect loaded.features[0].value == Feature { name: "Advice", kind: :column, contracts: [] }
+  expect loaded.features[1].contracts == [
+    Contract {
+      id: "7",
+      holder: loaded.papers[1],
+      editions: :both,
+      period: Period { first: 1, last: 4 },
+      promise: Promise { editions: :sunday, limit: 12.5 },
+    },
+    Contract {
+      id: "7",
+      holder: loaded.papers[0],
+      editions: :weekday,
+      period: Period { first: 0, last: periods.end_of_calendar },
+      promise: none,
+    },
+  ]
+}
+
+test "a mistake in a contract is reported with its line" {
+  (row, message) = each(
+    (",Strip,Star,both,2027-01-01,,both,5", "contract is blank"),
+    ("1,Stripe,Star,both,2027-01-01,,both,5", "Stripe isn't in features.csv"),
+    ("1,Strip,Sun,both,2027-01-01,,both,5", "Sun isn't in circulation.csv"),
+    (
+      "1,Strip,Star,all,2027-01-01,,both,5",
+      `editions should be weekday, sunday or both, not "all"`,
+    ),
+    (
+      "1,Strip,Star,both,1/2/27,,both,5",
+      `starts should be a date such as 2027-03-31, not "1/2/27"`,
+    ),
+    ("1,Strip,Star,both,2027-01-01,?,both,5", `ends should be a date such as 2027-03-31, not "?"`),
+    ("1,Strip,Star,both,2027-01-02,2027-01-01,both,5", "the contract ends before it starts"),
+    (
+      "1,Strip,Star,both,2027-01-01,,,",
+      `exclusive should be weekday, sunday, both or none, not ""`,
+    ),
+    (
+      "1,Strip,Star,both,2027-01-01,,none,5",
+      `limit should be blank when exclusive is none, not "5"`,
+    ),
+    ("1,Strip,Bugle,both,2027-01-01,,both,5", "Bugle has a Sunday promise, but no Sunday copies"),
+  )
+  expect mistake_in(row) == "contracts.csv, line 2: {message}"
+}
+
+fn mistake_in(rows: Str, features: Str = "Strip,comic") -> Text {
+  _ = with_contracts(rows, features) catch e { return "{e}" }
+  "no mistake"
+}
+
+test "a limit is never guessed or rounded" {
+  limit = each("", "%", "-1", "100.01", "12.345", "ten")
+  expect mistake_in("1,Strip,Star,both,2027-01-01,,both,{limit}")
+    .starts_with("contracts.csv, line 2: limit should be a percentage")
+}
+
+test "a row that's cut short is a mistake" {
+  expect mistake_in("1,Strip,Star,both,2027-01-01").starts_with("contracts.csv, line 2: ")
+}
+
+test "a mistake in the features is reported with its line" {
+  expect mistake_in("", "Strip,comic\nSTRIP,column")
+    == "features.csv, line 3: STRIP is listed twice"
+  expect mistake_in("", "Strip,cartoon")
+    == `features.csv, line 2: kind should be comic or column, not "cartoon"`
+}

@@ -13,7 +13,7 @@ import ./view
 
 // Shows which comics and columns a newspaper can still buy.
 data Options {
-  folder: cli.File,  // has circulation.csv
+  folder: cli.File,  // has features.csv, circulation.csv and contracts.csv
 }
 
 Options is cli.Cli { folder as "FOLDER" }

@@ -2,10 +2,11 @@
 import sockets { FakeSignals }
 import system { FakeDisk, FakeEnv, FakeLog, FakeStdin, FakeStdout }
 import unix { FakeTerminal }
+import ./samples
 
 fn disk_with_records() -> FakeDisk {
   var disk = FakeDisk.new()
-  disk.files["records/circulation.csv"] = copy "paper,county,weekday,sunday\nStar,Lake,1,2".bytes
+  for (name, bytes) in samples.files { disk.files["records/{name}"] = bytes }
   disk
 }
 
@@ -22,7 +23,7 @@ test "q quits, and the terminal is put back" {
   run_as_written()
   Stdin.after(2s, "q")
   expect main() == 0 and Terminal.mode is :normal
-  expect Stdout.out.contains("Star")
+  expect Stdout.out.contains("Alder Falls Courier")
 }
 
 test "Ctrl-C isn't a success" {

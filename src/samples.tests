@@ -1,5 +1,6 @@
 // Small records for the tests to share.
 import ./contracts { Contract, Promise, Sale }
+import ./load { Syndicate }
 import ./papers { Copies, Paper }
 import ./periods { Day, Period }
 
@@ -27,4 +28,19 @@ pub fn star_exclusive(first: Day, last: Day) -> Contract {
     period: Period { first, last },
     promise: Promise { editions: :both, limit: 20 },
   }
+}
+
+pub const files = embed "../sample/"
+
+fn sample_text(name: Str) -> Text {
+  (_, bytes) = files.first_where(file => file.0 == name) else panic("there's no such sample")
+  bytes.utf8() else panic("the sample isn't UTF-8")
+}
+
+pub fn syndicate() -> Syndicate {
+  load.parse(
+    sample_text("features.csv"),
+    sample_text("circulation.csv"),
+    sample_text("contracts.csv"),
+  )
 }

@@ -26,7 +26,15 @@ fn main() {
     input_permit: exec.any_input(),
   }
 
-  io.save("circulation.csv", "paper,county,weekday,sunday\nBugle,Lake,50,0\nStar,Lake,100,100\n")
+  io.save("circulation.csv", "paper,county,weekday,sunday\nBugle,Lake,50,5\nStar,Lake,100,100\n")
+  io.save("features.csv", "feature,kind\nMarmalade,comic\n")
+  io.save(
+    "contracts.csv",
+    """
+      contract,feature,paper,editions,starts,ends,exclusive,limit
+      C-1,Marmalade,Star,both,2020-01-01,,both,20
+      """,
+  )
   :started(child) = exec.start("{program} .", options) else panic("it didn't start")
   terminal = Exec.stream(child, :input) else panic("it has no terminal")
   var screen = tui.Pane.new(80, 24, 0)
