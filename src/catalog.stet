@@ -57,7 +57,7 @@ pub fn judge(feature: Frozen<Feature>, sale: Sale) -> Listing {
 }
 
 // Lists the available features, then those that are soon free by date, and then the blocked ones.
-pub fn divide(features: [Frozen<Feature>], sale: Sale) -> List<Listing> {
+fn divide(features: [Frozen<Feature>], sale: Sale) -> List<Listing> {
   claim result.size == features.size
   claim every listing in result {
     (listing.status is :available) == listing.feature.allows(sale)
@@ -71,6 +71,17 @@ pub fn divide(features: [Frozen<Feature>], sale: Sale) -> List<Listing> {
     )
   )
   listings
+}
+
+// The features as they stand for one sale.
+pub type Catalog { pub readonly sale: Sale, pub readonly listings: List<Listing> }
+  // No listing is left over from a sale with other terms.
+  claim every listing in @listings {
+    (listing.status is :available) == listing.feature.allows(@sale)
+  }
+
+pub fn Catalog.new(features: [Frozen<Feature>], sale: Sale) -> Catalog {
+  Catalog { sale, listings: divide(features, sale) }
 }
 
 // A paper never finds, on any day of its promise, that a rival was offered its feature.

@@ -6,6 +6,8 @@ import io
 import screen_io { ScreenIo }
 import system
 import terminal
+import time
+import zone
 import extra/term_ui as ui
 import ./app { App }
 import ./load
@@ -13,10 +15,11 @@ import ./view
 
 // Shows which comics and columns a newspaper can still buy.
 data Options {
-  folder: cli.File,  // has features.csv, circulation.csv and contracts.csv
+  folder: cli.File,   // has features.csv, circulation.csv and contracts.csv
+  start: time.Date?,  // the first day of the sale, as YYYY-MM-DD (default: today)
 }
 
-Options is cli.Cli { folder as "FOLDER" }
+Options is cli.Cli { folder as "FOLDER", start as "--start DATE" }
 
 // How long the program has to finish after a signal such as SIGTERM.
 const time_to_stop = 5s
@@ -34,13 +37,19 @@ fn run_on_screen(edit app: App) -> ui.Ending {
   ending
 }
 
+fn today() -> time.Date { zone.local(system.time_zone()).to_local(Clock.now()).date }
+
+fn open(options: Options) -> App {
+  start = options.start else today()
+  App.new(load.read_folder(options.folder.path()), start.day_number())
+}
+
 fn main() -> u8 {
   options = cli.read<Options>("forsale") catch e { return cli.report(e) }
-  syndicate = load.read_folder(options.folder.path()) catch e {
+  var app = open(options) catch e {
     return io.report(1, "forsale: {system.unquoted_line("{e}")}")
   }
 
-  var app = App.new(syndicate)
   ending = run_on_screen(edit app) catch e {
     return io.report(1, "forsale: can't use the terminal: {e}")
   }

@@ -55,3 +55,18 @@ test "a missing file is named" {
   expect main() == 1
   expect Log.lines == ["forsale: \"records/circulation.csv\": no such file or folder"]
 }
+
+test "the sale starts on the local date, unless --start gives one" {
+  run_as_written()
+  (rule, offset) = each(("AAA+12", -12h), ("BBB-12", 12h))
+  Env.vars["TZ"] = rule
+  Stdin.after(1ms, "\r")
+  Stdin.after(1s, "q")
+  local_date = time.date(Clock.now() + offset)
+  expect main() == 0 and Stdout.out.contains("from {local_date}")
+
+  Env.arguments = ["records", "--start", "2031-05-06"]
+  Stdin.after(1s, "\r")
+  Stdin.after(2s, "q")
+  expect main() == 0 and Stdout.out.contains("from 2031-05-06")
+}

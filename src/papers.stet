@@ -52,3 +52,13 @@ pub fn Paper.circulation(self, edition: Edition) -> read Circulation {
     :sunday => @sunday
   }
 }
+
+// Returns the editions in which the paper sells any copies.
+pub fn Paper.editions(self) -> Editions? {
+  match (@weekday.total > 0, @sunday.total > 0) {
+    (true, true) => :both
+    (true, false) => :weekday
+    (false, true) => :sunday
+    (false, false) => none
+  }
+}

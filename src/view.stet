@@ -1,26 +1,30 @@
-// What the screen shows, and what each key does.
+// Chooses the screen, and handles the keys that work on all of them.
 import extra/term_ui as ui
+import extra/tui { Style }
 import ./app { App }
-
-const columns = [
-  ui.TableColumn { title: "Paper" },
-  ui.TableColumn { title: "Weekday", width: :fixed(10), align: :right },
-  ui.TableColumn { title: "Sunday", width: :fixed(10), align: :right },
-]
+import ./screens/customers
+import ./screens/listings
+import ./screens/terms
 
 pub fn show(edit app: App) {
-  ui.panel("Pick a customer", height: :fill, () => {
-    papers = app.syndicate.papers
-    app.selected = ui.table_list("papers", columns, papers.size, app.selected, (row, column) => {
-      paper = papers[row]
-      match column {
-        0 => ui.label(paper.name)
-        1 => ui.label(paper.weekday.total.with_commas(), align: :right)
-        else => ui.label(paper.sunday.total.with_commas(), align: :right)
-      }
-    })
+  // A notice lasts until the next key.
+  ui.intercept_keys(_ => {
+    app.notice.clear()
+    false
   })
 
+  if edit app.visit is some(visit) {
+    terms.show(visit.catalog.sale)
+    listings.show(edit visit)
+  } else {
+    customers.show(edit app)
+  }
+
+  if app.visit is not none and ui.is_pressed(:escape, help: "back") { app.go_back() }
   if ui.is_pressed(:char('q'), help: "quit") { ui.quit() }
+  if not app.notice.is_empty() {
+    ui.text(app.notice, style: Style { color: :yellow, bold: true })
+  }
+
   ui.key_help()
 }

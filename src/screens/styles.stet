@@ -1,0 +1,27 @@
+// The colors and rows that the screens share.
+import extra/term_ui as ui
+import extra/tui { Style }
+import ../catalog { Status }
+import ../papers { Copies }
+
+pub const strong = Style { bold: true }
+pub const muted = Style { dim: true }
+
+pub table of_status(status: Status) -> Style {
+  :available => Style { color: :green, bold: true }
+  :soon      => Style { color: :yellow, bold: true }
+  :blocked   => Style { color: :red, bold: true }
+}
+
+pub fn figures_row(title: Str, cells: [Text], style: Style) {
+  ui.row(() => {
+    ui.label(title, style: style, width: :fill)
+    for cell in cells {
+      ui.label(cell, style: style, align: :right, width: :fixed(11))
+    }
+  })
+}
+
+pub fn copies_row(title: Str, counts: [Copies], style: Style = Style {}) {
+  figures_row(title, counts.map(count => count.with_commas()), style)
+}

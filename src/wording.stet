@@ -1,0 +1,33 @@
+// The phrases that describe a sale, and what's in its way.
+import ./catalog { Listing }
+import ./contracts { Sale }
+import ./periods { Period, day_text }
+
+pub fn dates(period: Period) -> Text {
+  if period.is_endless() { return "from {day_text(period.first)}, with no end" }
+  "{day_text(period.first)} to {day_text(period.last)}"
+}
+
+// A few words for a listing's row in the catalog.
+pub fn summary(listing: Listing, sale: Sale) -> Text {
+  if listing.status is :soon and listing.free_from is some(day) {
+    return "Free from {day_text(day)}"
+  }
+
+  first = listing.obstacles.min_by(contract => contract.period.first) else return ""
+  who: Text = if first.holder.name == sale.customer.name {
+    "Already bought"
+  } else {
+    first.holder.name
+  }
+
+  if listing.obstacles.size > 1 { return "{who} and {listing.obstacles.size - 1} more" }
+
+  var words = who
+  if sale.contested_editions(first) is some(editions) and editions != sale.editions {
+    words.add(" ({editions.title})")
+  }
+
+  if first.period.first > sale.start { words.add(", upcoming") }
+  words
+}
