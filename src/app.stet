@@ -1,11 +1,21 @@
 // What the salesperson has chosen so far. This module knows nothing about drawing or keys.
 import ./catalog { Catalog, Status }
 import ./contracts { Sale }
+import ./explanation { Line }
 import ./load { Syndicate }
 import ./periods { Day, Term }
 
 // A customer's catalog, and the salesperson's place in it.
-pub data Visit { catalog: Frozen<Catalog>, row: Size = 0 }
+pub data Visit {
+  catalog: Frozen<Catalog>,
+  row: Size = 0,
+  opened: Frozen<List<Line>>? = none,  // The explanation of that row, while it's open.
+}
+
+pub fn Visit.open(edit self) {
+  listing = @catalog.listings.get(@row) else return
+  @opened = Frozen.of(explanation.explain(listing, @catalog.sale))
+}
 
 pub fn Visit.go_to(edit self, status: Status) {
   if @catalog.listings.find_where(listing => listing.status == status) is some(row) { @row = row }
@@ -37,4 +47,7 @@ pub fn App.pick_customer(edit self) {
   @visit = Visit { catalog: Frozen.of(Catalog.new(@syndicate.features, sale)) }
 }
 
-pub fn App.go_back(edit self) { @visit = none }
+pub fn App.go_back(edit self) {
+  edit visit = @visit else return
+  if visit.opened is none { @visit = none } else { visit.opened = none }
+}

@@ -3,6 +3,7 @@ import extra/term_ui as ui
 import extra/tui { Style }
 import ./app { App }
 import ./screens/customers
+import ./screens/feature
 import ./screens/listings
 import ./screens/terms
 
@@ -15,7 +16,10 @@ pub fn show(edit app: App) {
 
   if edit app.visit is some(visit) {
     terms.show(visit.catalog.sale)
-    listings.show(edit visit)
+    match visit.opened {
+      some(lines) => feature.show(visit.catalog.listings[visit.row].feature.name, lines)
+      none => listings.show(edit visit)
+    }
   } else {
     customers.show(edit app)
   }

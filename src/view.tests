@@ -89,3 +89,42 @@ test "empty records can be browsed" {
   expect frame_after("\r", app_with_only("")).text().contains("There are no papers")
   expect frame_after("\rb\r", app_with_only("Star,Lake,1,1")).text().contains("Available 0")
 }
+
+test "opening a blocked feature shows the contracts, editions and counties in the way" {
+  expect screen_after("\rb{down}\r").contains("""
+    Birchwood Bugle, contract C-108
+    Runs 2025-04-01 to 2027-03-31.
+    Shares 5,500 of its 10,000 weekday copies: 55% (limit 20%).
+    County Holder Customer Shared
+    Birch 9,000 4,500 4,500
+    Alder 1,000 18,000 1,000
+
+    Harbor City Star, contract C-109
+    Runs 2027-04-01 to 2030-03-31. It starts during this sale.
+    Shares 20,500 of its 120,000 weekday copies: 17.09% (limit 12.5%).
+    County Holder Customer Shared
+    Alder 14,000 18,000 14,000
+    Birch 6,000 4,500 4,500
+    Harbor 96,000 2,000 2,000
+    Shares 29,300 of its 160,000 Sunday copies: 18.32% (limit 12.5%).
+    County Holder Customer Shared
+    Alder 26,000 21,000 21,000
+    Birch 9,000 5,500 5,500
+    Harbor 120,000 2,800 2,800
+    """)
+}
+
+test "an opened feature says when it comes free" {
+  (keys, sentence) = each(
+    ("a", "Available: this sale would honor every contract."),
+    ("s", "Soon free: 1 contract in the way. This sale could start on 2027-03-01."),
+    ("b{down}", "Blocked: 2 contracts in the way. This sale could start on 2030-04-01."),
+    ("b{down}{down}", "The customer has already bought it for its Sunday edition."),
+    ("b{down}{down}{down}", "Blocked: 1 contract in the way. Waiting won't free it."),
+  )
+  expect screen_after("\r{keys}\r").contains(sentence)
+}
+
+test "Escape closes a feature, and keeps its place in the catalog" {
+  expect selection_after("\rb{down}\r{escape}").contains("Capitol Notebook")
+}

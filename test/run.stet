@@ -41,6 +41,8 @@ fn main() {
   wait_for(terminal, edit screen, "Bugle")
   terminal.add("\r".bytes)
   wait_for(terminal, edit screen, "Blocked 1")
+  terminal.add("\r".bytes)
+  wait_for(terminal, edit screen, "Shares 50 of its 100 weekday copies")
   terminal.add("q".bytes)
 
   // Read to the end, since it can't end while the terminal's buffer is full.

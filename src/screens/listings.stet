@@ -27,6 +27,7 @@ pub fn show(edit visit: Visit) {
     })
   })
 
+  if ui.is_pressed(:enter, help: "open") { visit.open() }
   if ui.is_pressed(:char('a')) { visit.go_to(:available) }
   if ui.is_pressed(:char('s')) { visit.go_to(:soon) }
   if ui.is_pressed(:char('b')) { visit.go_to(:blocked) }
