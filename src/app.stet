@@ -3,7 +3,10 @@ import ./catalog { Catalog, Status }
 import ./contracts { Sale }
 import ./explanation { Line }
 import ./load { Syndicate }
-import ./periods { Day, Term }
+import ./periods { Day, DayCount, Term }
+
+// 13, 26, 52, 104 and 156 weeks.
+const usual_terms: [DayCount] = [91, 182, 364, 728, 1_092]
 
 // A customer's catalog, and the salesperson's place in it.
 pub data Visit {
@@ -50,4 +53,72 @@ pub fn App.pick_customer(edit self) {
 pub fn App.go_back(edit self) {
   edit visit = @visit else return
   if visit.opened is none { @visit = none } else { visit.opened = none }
+}
+
+// Judges the catalog again for another sale, and stays on the same feature.
+fn Visit.revise(edit self, syndicate: Syndicate, sale: Sale) {
+  revised = Catalog.new(syndicate.features, sale)
+  same_feature = if @catalog.listings.get(@row) is some(selected) {
+    revised.listings.find_where(listing => listing.feature.name == selected.feature.name)
+  } else {
+    none
+  }
+
+  was_open = @opened is not none
+
+  self = Visit { catalog: Frozen.of(revised) }
+  if same_feature is some(row) {
+    @row = row
+    if was_open { @open() }
+  }
+}
+
+fn App.change_sale(edit self, change: fn(edit Sale)) {
+  edit visit = @visit else return
+  var sale = copy visit.catalog.sale
+  change(edit sale)
+  visit.revise(@syndicate, sale)
+  @start = sale.start
+  @term = sale.term
+}
+
+pub fn App.next_editions(edit self) {
+  visit = @visit else return
+  customer = visit.catalog.sale.customer
+
+  // An edition with no copies overlaps nobody, so everything would look available in it.
+  if customer.editions() is some(only) and only is not :both {
+    @notice = "{customer.name} only has {only.title} copies on record."
+    return
+  }
+
+  @change_sale((edit sale) => {
+    sale.editions = match sale.editions {
+      :both => :weekday
+      :weekday => :sunday
+      :sunday => :both
+    }
+  })
+}
+
+pub fn App.next_term(edit self) {
+  @change_sale((edit sale) => { sale.term = term_after(sale.term) })
+}
+
+fn term_after(term: Term) -> Term {
+  :days(count) = term else return :days(usual_terms[0])
+  if usual_terms.first_where(usual => usual > count) is some(longer) {
+    :days(longer)
+  } else {
+    :endless
+  }
+}
+
+pub fn App.move_start(edit self, days: Int) {
+  start = Day.of(@start + days) else {
+    @notice = "The calendar goes no further."
+    return
+  }
+
+  @change_sale((edit sale) => { sale.start = start })
 }

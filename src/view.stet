@@ -14,8 +14,8 @@ pub fn show(edit app: App) {
     false
   })
 
+  terms.show(edit app)
   if edit app.visit is some(visit) {
-    terms.show(visit.catalog.sale)
     match visit.opened {
       some(lines) => feature.show(visit.catalog.listings[visit.row].feature.name, lines)
       none => listings.show(edit visit)

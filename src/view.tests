@@ -128,3 +128,31 @@ test "an opened feature says when it comes free" {
 test "Escape closes a feature, and keeps its place in the catalog" {
   expect selection_after("\rb{down}\r{escape}").contains("Capitol Notebook")
 }
+
+test "a Sunday promise stops blocking once the sale is for weekdays" {
+  marmalade = "\rb{down}{down}{down}"
+  expect selection_after("{marmalade}e") == "Available Marmalade comic"
+  expect selection_after("{marmalade}ee") == "Blocked Marmalade comic Harbor City Star"
+  expect selection_after("{marmalade}eee") == "Blocked Marmalade comic Harbor City Star (Sunday)"
+  expect screen_after("{marmalade}\re").contains("Available: this sale would honor")
+}
+
+test "an edition that the customer doesn't print can't be chosen" {
+  screen = screen_after("{down}\re")
+  expect screen.contains("Birchwood Bugle only has weekday copies on record.")
+  expect screen.contains("Editions weekday e editions")
+  expect not screen_after("{down}\re{down}").contains("only has")
+}
+
+test "a short sale can end before a later contract, until it's put off" {
+  screen = screen_after("\rtt")
+  expect screen.contains("2027-02-01 to 2027-08-01 (26 weeks)")
+  expect screen.contains("Available Night Shift")
+  expect screen_after("\rtt]]]]]").contains("Blocked Night Shift")
+  expect screen_after("\rtt]]]]][").contains("Available Night Shift")
+  expect screen_after("\rtttttt") == screen_after("\r")
+}
+
+test "the dates carry over to the next customer" {
+  expect screen_after("\rt]{escape}{down}\r").contains("2027-02-08 to 2027-05-09 (13 weeks)")
+}

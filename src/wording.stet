@@ -8,6 +8,12 @@ pub fn dates(period: Period) -> Text {
   "{day_text(period.first)} to {day_text(period.last)}"
 }
 
+pub fn sale_dates(sale: Sale) -> Text {
+  :days(count) = sale.term else return dates(sale.period())
+  length = if count % 7 == 0 { (count / 7).with_noun("week") } else { count.with_noun("day") }
+  "{dates(sale.period())} ({length})"
+}
+
 // A few words for a listing's row in the catalog.
 pub fn summary(listing: Listing, sale: Sale) -> Text {
   if listing.status is :soon and listing.free_from is some(day) {

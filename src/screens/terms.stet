@@ -1,11 +1,26 @@
-// The panel that says which sale is being judged.
+// The panel that says which sale is being judged, and the keys that change it.
 import extra/term_ui as ui
-import ../contracts { Sale }
+import ../app { App }
 import ../wording
+import ./styles
 
-pub fn show(sale: Sale) {
+pub fn show(edit app: App) {
+  visit = app.visit else return
+  sale = visit.catalog.sale
   ui.panel("Selling to {sale.customer.name}", padding: (1, 0), () => {
-    ui.label("Editions  {sale.editions.title}")
-    ui.label("Runs      {wording.dates(sale.period())}")
+    line("Editions  {sale.editions.title}", "e editions")
+    line("Runs      {wording.sale_dates(sale)}", "t term  [ ] week")
+  })
+
+  if ui.is_pressed(:char('e')) { app.next_editions() }
+  if ui.is_pressed(:char('t')) { app.next_term() }
+  if ui.is_pressed(:char('[')) { app.move_start(-7) }
+  if ui.is_pressed(:char(']')) { app.move_start(7) }
+}
+
+fn line(text: Str, keys: Str) {
+  ui.row(gap: 1, () => {
+    ui.label(text)
+    ui.label(keys, style: styles.muted, align: :right, width: :fill)
   })
 }
