@@ -24,6 +24,16 @@ pub fn Visit.go_to(edit self, status: Status) {
   if @catalog.listings.find_where(listing => listing.status == status) is some(row) { @row = row }
 }
 
+pub table Question | title: Str              | hint: Str {
+  first_day        | "First day of the sale" | "YYYY-MM-DD"
+  last_day         | "Last day of the sale"  | "YYYY-MM-DD, or nothing for no end"
+}
+
+// A question that's waiting for a typed answer.
+pub data Prompt { question: Question, typed: Text = "" }
+
+type Refusal { message: Text }
+
 // The state is copied for each key, so its large parts are Frozen.
 pub data App {
   syndicate: Frozen<Syndicate>,
@@ -32,6 +42,7 @@ pub data App {
   term: Term = :endless,
   paper_row: Size = 0,
   visit: Visit? = none,
+  prompt: Prompt? = none,
   notice: Text = "",
 }
 
@@ -120,5 +131,40 @@ pub fn App.move_start(edit self, days: Int) {
     return
   }
 
+  @set_start(start)
+}
+
+pub fn App.ask(edit self, question: Question) { @prompt = Prompt { question } }
+
+// An answer that's refused stays in the prompt, to be corrected.
+pub fn App.submit(edit self) {
+  prompt = @prompt else return
+  answer = prompt.typed.trim()
+  match prompt.question {
+    :first_day => @set_start(typed_day(answer))
+    :last_day =>
+      @set_end(if answer.is_empty() { periods.end_of_calendar } else { typed_day(answer) })
+  } catch refusal {
+    @notice = refusal.message
+    return
+  }
+
+  @prompt = none
+}
+
+fn typed_day(answer: Str) -> Day {
+  periods.parse_day(answer) else fail Refusal { message: "Type a date such as 2027-03-31." }
+}
+
+fn App.set_start(edit self, start: Day) {
   @change_sale((edit sale) => { sale.start = start })
+}
+
+fn App.set_end(edit self, last: Day) {
+  if last < @start {
+    fail Refusal { message: "The sale can't end before it starts." }
+  }
+
+  term: Term = if last == periods.end_of_calendar { :endless } else { :days(last - @start + 1) }
+  @change_sale((edit sale) => { sale.term = term })
 }

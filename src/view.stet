@@ -1,7 +1,7 @@
 // Chooses the screen, and handles the keys that work on all of them.
 import extra/term_ui as ui
 import extra/tui { Style }
-import ./app { App }
+import ./app { App, Question }
 import ./screens/customers
 import ./screens/feature
 import ./screens/listings
@@ -30,5 +30,14 @@ pub fn show(edit app: App) {
     ui.text(app.notice, style: Style { color: :yellow, bold: true })
   }
 
-  ui.key_help()
+  if app.prompt is some(prompt) { ask(edit app, prompt.question) } else { ui.key_help() }
+}
+
+fn ask(edit app: App, question: Question) {
+  ui.dialog("prompt", question.title, gap: 1, () => {
+    edit prompt = app.prompt else return
+    if ui.text_input("answer", edit prompt.typed, placeholder: question.hint) { app.submit() }
+    if ui.is_pressed(:escape, help: "cancel") { app.prompt = none }
+    ui.key_help()
+  })
 }

@@ -156,3 +156,23 @@ test "a short sale can end before a later contract, until it's put off" {
 test "the dates carry over to the next customer" {
   expect screen_after("\rt]{escape}{down}\r").contains("2027-02-08 to 2027-05-09 (13 weeks)")
 }
+
+test "the first and last days can be typed" {
+  expect screen_after("\rf2027-02-28\r").contains("Soon free Gravel Road")
+  expect screen_after("\rf2027-03-01\r").contains("Available Gravel Road")
+  expect screen_after("\rl2027-08-31\r").contains("Available Night Shift")
+  expect screen_after("\rl2027-09-01\r").contains("Blocked Night Shift")
+  expect screen_after("\rtl\r") == screen_after("\r")
+}
+
+test "a date that's refused or canceled changes nothing" {
+  expect screen_after("\rf2027-02-30\r").contains("Type a date such as")
+  expect screen_after("\rl2027-01-31\r").contains("The sale can't end before it starts.")
+  expect screen_after("\rl2027-01-31\r{escape}") == screen_after("\r")
+  expect screen_after("\rfqet{escape}") == screen_after("\r")
+}
+
+test "a sale can't be moved off the calendar" {
+  keys = each("f9999-12-31\rt]", "f0000-01-01\r[")
+  expect screen_after("\r{keys}").contains("The calendar goes no further.")
+}

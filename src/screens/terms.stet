@@ -8,12 +8,14 @@ pub fn show(edit app: App) {
   visit = app.visit else return
   sale = visit.catalog.sale
   ui.panel("Selling to {sale.customer.name}", padding: (1, 0), () => {
-    line("Editions  {sale.editions.title}", "e editions")
-    line("Runs      {wording.sale_dates(sale)}", "t term  [ ] week")
+    line("Editions  {sale.editions.title}", "e editions  t term  [ ] week")
+    line("Runs      {wording.sale_dates(sale)}", "f first  l last day")
   })
 
   if ui.is_pressed(:char('e')) { app.next_editions() }
   if ui.is_pressed(:char('t')) { app.next_term() }
+  if ui.is_pressed(:char('f')) { app.ask(:first_day) }
+  if ui.is_pressed(:char('l')) { app.ask(:last_day) }
   if ui.is_pressed(:char('[')) { app.move_start(-7) }
   if ui.is_pressed(:char(']')) { app.move_start(7) }
 }
