@@ -1,4 +1,5 @@
 // What the salesperson has chosen so far. This module knows nothing about drawing or keys.
+import unicode
 import ./catalog { Catalog, Status }
 import ./contracts { Sale }
 import ./explanation { Line }
@@ -27,6 +28,7 @@ pub fn Visit.go_to(edit self, status: Status) {
 pub table Question | title: Str              | hint: Str {
   first_day        | "First day of the sale" | "YYYY-MM-DD"
   last_day         | "Last day of the sale"  | "YYYY-MM-DD, or nothing for no end"
+  name_part        | "Find"                  | "Part of a name"
 }
 
 // A question that's waiting for a typed answer.
@@ -43,6 +45,7 @@ pub data App {
   paper_row: Size = 0,
   visit: Visit? = none,
   prompt: Prompt? = none,
+  last_search: Text = "",
   notice: Text = "",
 }
 
@@ -139,8 +142,9 @@ pub fn App.ask(edit self, question: Question) { @prompt = Prompt { question } }
 // An answer that's refused stays in the prompt, to be corrected.
 pub fn App.submit(edit self) {
   prompt = @prompt else return
-  answer = prompt.typed.trim()
+  answer = copy prompt.typed.trim()
   match prompt.question {
+    :name_part => @find(answer)
     :first_day => @set_start(typed_day(answer))
     :last_day =>
       @set_end(if answer.is_empty() { periods.end_of_calendar } else { typed_day(answer) })
@@ -167,4 +171,38 @@ fn App.set_end(edit self, last: Day) {
 
   term: Term = if last == periods.end_of_calendar { :endless } else { :days(last - @start + 1) }
   @change_sale((edit sale) => { sale.term = term })
+}
+
+fn App.find(edit self, wanted: Str) {
+  @last_search = wanted
+  if not wanted.is_empty() { @find_next() }
+}
+
+// Moves to the next paper or feature whose name has what was last searched for.
+pub fn App.find_next(edit self) {
+  wanted = @last_search
+  was_found = if edit @visit is some(visit) {
+    move_to_match(
+      visit.catalog.listings.map(listing => listing.feature.name),
+      wanted,
+      edit visit.row,
+    )
+  } else {
+    move_to_match(@syndicate.papers.map(paper => paper.name), wanted, edit @paper_row)
+  }
+
+  if not was_found { @notice = "No name here has \"{wanted}\" in it." }
+}
+
+fn move_to_match(names: [Text], wanted: Str, edit row: Size) -> Bool {
+  key = unicode.name_key(wanted)
+  for step in 1..=names.size {
+    next = (row + step) % names.size
+    if unicode.name_key(names[next]).contains(key) {
+      row = next
+      return true
+    }
+  }
+
+  false
 }

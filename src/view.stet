@@ -24,6 +24,13 @@ pub fn show(edit app: App) {
     customers.show(edit app)
   }
 
+  if app.visit?.opened is none {
+    if ui.is_pressed(:char('/'), help: "find") { app.ask(:name_part) }
+    if not app.last_search.is_empty() and ui.is_pressed(:char('n'), help: "next") {
+      app.find_next()
+    }
+  }
+
   if app.visit is not none and ui.is_pressed(:escape, help: "back") { app.go_back() }
   if ui.is_pressed(:char('q'), help: "quit") { ui.quit() }
   if not app.notice.is_empty() {

@@ -176,3 +176,11 @@ test "a sale can't be moved off the calendar" {
   keys = each("f9999-12-31\rt]", "f0000-01-01\r[")
   expect screen_after("\r{keys}").contains("The calendar goes no further.")
 }
+
+test "a paper or a feature can be found by part of its name" {
+  expect selection_after("/TIDE\r") == "Tidewater Times"
+  expect selection_after("\r/the\r").contains("The Patient Gardener")
+  expect selection_after("\r/the\rn").contains("Under the Hood")
+  expect selection_after("\r/the\rnn").contains("The Patient Gardener")
+  expect screen_after("/quux\r").contains(`No name here has "quux" in it.`)
+}
