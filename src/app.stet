@@ -206,3 +206,24 @@ fn move_to_match(names: [Text], wanted: Str, edit row: Size) -> Bool {
 
   false
 }
+
+// Takes up newly loaded records, and keeps the salesperson's place if it's still there.
+pub fn App.reload(edit self, take syndicate: Syndicate) {
+  same_paper = if @syndicate.papers.get(@paper_row) is some(selected) {
+    syndicate.papers.find_where(paper => paper.name == selected.name)
+  } else {
+    none
+  }
+
+  @syndicate = Frozen.of(syndicate)
+  @paper_row = same_paper else 0
+  @notice = "The files were read again."
+
+  edit visit = @visit else return
+  if same_paper is some(row) and @syndicate.papers[row].prints(visit.catalog.sale.editions) {
+    visit.revise(@syndicate, Sale { ..visit.catalog.sale, customer: @syndicate.papers[row] })
+  } else {
+    @visit = none
+    @notice = "The files no longer have that customer's copies for this sale."
+  }
+}

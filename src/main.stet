@@ -24,11 +24,18 @@ Options is cli.Cli { folder as "FOLDER", start as "--start DATE" }
 // How long the program has to finish after a signal such as SIGTERM.
 const time_to_stop = 5s
 
+fn reload(edit app: App, folder: Path) {
+  app.reload(load.read_folder(folder)) catch e {
+    app.notice = "Not reloaded, so these are still the earlier records.\n{e}"
+  }
+}
+
 // Takes over the terminal, runs the view until it ends, and then puts the terminal back.
-fn run_on_screen(edit app: App) -> ui.Ending {
+fn run_on_screen(edit app: App, folder: Path) -> ui.Ending {
   (ending, received) = terminal.full_screen(time_to_stop, screen => with ScreenIo = screen.io() {
     ui.run(edit app, (edit draft, edit provider) => with ui.View = edit provider {
       view.show(edit draft)
+      if ui.is_pressed(:char('r'), help: "reload") { reload(edit draft, folder) }
     })
   })
 
@@ -50,7 +57,7 @@ fn main() -> u8 {
     return io.report(1, "forsale: {system.unquoted_line("{e}")}")
   }
 
-  ending = run_on_screen(edit app) catch e {
+  ending = run_on_screen(edit app, options.folder.path()) catch e {
     return io.report(1, "forsale: can't use the terminal: {e}")
   }
 

@@ -1,7 +1,9 @@
 // These tests run the real main on a fake terminal. Time is simulated, so waiting takes no time.
 import sockets { FakeSignals }
 import system { FakeDisk, FakeEnv, FakeLog, FakeStdin, FakeStdout }
+import tasks
 import unix { FakeTerminal }
+import extra/tui
 import ./samples
 
 fn disk_with_records() -> FakeDisk {
@@ -11,7 +13,7 @@ fn disk_with_records() -> FakeDisk {
 }
 
 with Env = FakeEnv { vars: Map(), arguments: ["records"] },
-  Fs, Disk = disk_with_records(),
+  Fs, Disk, FileInfo, FileControl = disk_with_records(),
   Log = FakeLog.new(),
   Signals = FakeSignals.new(),
   Stdin = FakeStdin { input: [], stays_open: true },
@@ -69,4 +71,39 @@ test "the sale starts on the local date, unless --start gives one" {
   Stdin.after(1s, "\r")
   Stdin.after(2s, "q")
   expect main() == 0 and Stdout.out.contains("from 2031-05-06")
+}
+
+// Opens the first customer's first feature, adds a row to the contracts and presses r. Returns the
+// screen that follows.
+fn screen_after_adding(row: Str) -> Text {
+  run_as_written()
+  Env.arguments = ["records", "--start", "2027-02-01"]
+  Stdin.after(1s, "\r\r")
+  Stdin.after(3s, "r")
+  Stdin.after(5s, "q")
+  (exit_code, output) = tasks.all(
+    () => main(),
+    () => {
+      _ = tasks.sleep(2s)
+      io.append_lines("records/contracts.csv", "{row}\n")
+      _ = tasks.sleep(2s)
+      copy Stdout.out
+    },
+  )
+  expect exit_code == 0
+
+  var screen = tui.Pane.new(80, 24, 0)
+  _ = screen.push(output)
+  screen.frame(0).text()
+}
+
+test "r picks up a contract that was just signed" {
+  screen = screen_after_adding("C-200,Ask Aunt Odile,Birchwood Bugle,weekday,2028-01-01,,weekday,5")
+  expect screen.contains("Blocked: 1 contract") and screen.contains("contract C-200")
+}
+
+test "r keeps the earlier records if the new ones have a mistake, and says so" {
+  screen = screen_after_adding("C-200,Ask Aunt Odile,Bugle,weekday,2028-01-01,,weekday,5")
+  expect screen.contains("Not reloaded") and screen.contains("Bugle isn't in circulation.csv")
+  expect screen.contains("Available: this sale")
 }

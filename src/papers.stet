@@ -62,3 +62,7 @@ pub fn Paper.editions(self) -> Editions? {
     (false, false) => none
   }
 }
+
+pub fn Paper.prints(self, editions: Editions) -> Bool {
+  @editions() == :both or @editions() == editions
+}

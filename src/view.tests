@@ -184,3 +184,21 @@ test "a paper or a feature can be found by part of its name" {
   expect selection_after("\r/the\rnn").contains("The Patient Gardener")
   expect screen_after("/quux\r").contains(`No name here has "quux" in it.`)
 }
+
+fn reloaded_visit(circulation: Str) -> App {
+  var app = app_with_only("Star,Lake,1,1")
+  app.pick_customer()
+  app.reload(app_with_only(circulation).syndicate.value)
+  app
+}
+
+test "reloading keeps the customer, with its new figures" {
+  app = reloaded_visit("Bugle,Lake,1,1\nStar,Lake,7,7")
+  expect app.paper_row == 1
+  expect app.visit is some(visit) and visit.catalog.sale.customer.weekday.total == 7
+}
+
+test "reloading ends a sale whose customer or edition is gone" {
+  app = reloaded_visit(each("", "Bugle,Lake,1,1", "Star,Lake,1,0"))
+  expect app.visit is none and app.notice.contains("no longer")
+}
