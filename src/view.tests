@@ -202,3 +202,49 @@ test "reloading ends a sale whose customer or edition is gone" {
   app = reloaded_visit(each("", "Bugle,Lake,1,1", "Star,Lake,1,0"))
   expect app.visit is none and app.notice.contains("no longer")
 }
+
+const presses: [Str] = [
+  "\r",
+  escape,
+  down,
+  "\x1b[F",
+  "\t",
+  "a",
+  "s",
+  "b",
+  "e",
+  "t",
+  "[",
+  "]",
+  "n",
+  "/e",
+  "f9999-12-31",
+  "f0000-01-01",
+  "l2027-03-01",
+  "l",
+]
+
+type Side = Int where 1 <= it <= 120
+
+test "any keys on any screen leave a catalog that fits its sale" (
+  choices: [u8; 24],
+  columns: Side,
+  rows: Side,
+) {
+  var app = app_with(samples.syndicate()), session = ui.Session.new((columns, rows))
+  for choice in choices {
+    session.send_keys(presses[choice % presses.size], uses_alt: false)
+    _ = render(edit session, edit app)
+    visit = app.visit else continue
+    sale = visit.catalog.sale
+    expect sale.start == app.start and sale.term == app.term
+    expect sale.customer.name == app.syndicate.papers[app.paper_row].name
+    expect sale.customer.prints(sale.editions) and visit.row < visit.catalog.listings.size
+  }
+}
+
+test "a name can't send commands to the terminal" {
+  expect not frame_after(each("", "\r"), app_with_only("A\x1b[2JB,Lake,1,1"))
+    .text()
+    .contains("\x1b")
+}
