@@ -56,23 +56,6 @@ pub fn judge(feature: Frozen<Feature>, sale: Sale) -> Listing {
   Listing { feature, status, free_from, obstacles }
 }
 
-// Lists the available features, then those that are soon free by date, and then the blocked ones.
-fn divide(features: [Frozen<Feature>], sale: Sale) -> List<Listing> {
-  claim result.size == features.size
-  claim every listing in result {
-    (listing.status is :available) == listing.feature.allows(sale)
-  }
-
-  var listings = features.map(feature => judge(feature, sale))
-  listings.sort_by(
-    listing => (
-      Int(listing.status),
-      if listing.status is :soon and listing.free_from is some(day) { day } else { 0 },
-    )
-  )
-  listings
-}
-
 // The features as they stand for one sale.
 pub type Catalog { pub readonly sale: Sale, pub readonly listings: List<Listing> }
   // No listing is left over from a sale with other terms.
@@ -80,8 +63,19 @@ pub type Catalog { pub readonly sale: Sale, pub readonly listings: List<Listing>
     (listing.status is :available) == listing.feature.allows(@sale)
   }
 
+// Lists the available features, then those that are soon free by date, and then the blocked ones.
 pub fn Catalog.new(features: [Frozen<Feature>], sale: Sale) -> Catalog {
-  Catalog { sale, listings: divide(features, sale) }
+  claim identical(result.sale, sale)
+  claim result.listings.size == features.size
+  claim is_permutation(result.listings, features.map(feature => judge(feature, sale)))
+
+  var listings = features.map(feature => judge(feature, sale))
+  listings.sort_by(listing => listing.rank())
+  Catalog { sale, listings }
+}
+
+fn Listing.rank(self) -> (Int, Day) {
+  (Int(@status), if @status is :soon and @free_from is some(day) { day } else { 0 })
 }
 
 // A paper never finds, on any day of its promise, that a rival was offered its feature.

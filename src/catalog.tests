@@ -41,7 +41,7 @@ test "the catalog is grouped, and what comes free first is listed first" {
       Frozen.of(Feature { name, kind: :comic, contracts: [star_exclusive(-9, last)] })
     }
   )
-  names = divide(features, sale_to_bugle()).map(listing => listing.feature.name)
+  names = Catalog.new(features, sale_to_bugle()).listings.map(listing => listing.feature.name)
   expect names == ["C", "F", "D", "B", "A", "E"]
 }
 
