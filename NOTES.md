@@ -7,6 +7,7 @@
 4. **How long does a sale last?** It has no end unless the salesperson picks a term, so at first every later contract counts, however far off.
 5. **Is Saturday a weekday?** It's taken to be. There are two editions, weekday and Sunday.
 6. **Does the new sale carry a promise of its own?** It's taken not to. "Available" doesn't mean that the customer could have the feature exclusively.
+7. **Is there an official list of counties?** None is assumed, so "Lake" and "Lake County" are two counties, and spelling one both ways understates an overlap. A list would let the program catch that.
 
 ## Rules that must always hold
 1. I'm never offered a feature if selling it would break a contract on any day of the sale, even a contract that starts later.
@@ -14,4 +15,15 @@
 3. A promise that covers only Sunday editions never blocks a weekday sale.
 4. Overlap is worked out from whole copies sold. Rounding never decides a sale.
 5. The day that I'm told a feature comes free is the first on which the whole sale could start.
-6. A mistake in my files is pointed out. It's never skipped, since a skipped row could be a promise.
+6. A row in my files that can't be understood is pointed out. It's never skipped, since it could be a promise.
+
+## Other rules
+- A customer's own contract blocks selling it the same feature in the same edition on the same days, and shows as "Already bought". Its own promise never blocks it.
+- A customer can only be sold editions in which it has copies on record.
+- A contract is refused if its feature or paper isn't listed, or if it has a promise in an edition where its holder has no copies. That applies to expired contracts too.
+- A contract's reference may be on several rows, as for several features or a different limit on Sundays. Every row is honored.
+- The same circulation figures are used for every date.
+- Names are matched without regard to case or extra spaces. Columns may be in any order, and other columns and empty rows are ignored.
+- A limit has at most two decimals. A percentage on the screen is rounded up to two.
+- Moving a sale's start keeps its length. Its dates carry over to the next customer, and may be in the past.
+- At the start, the first mistake in the files ends the program with exit code 1. On a reload, the mistake is shown and the earlier records stay in use.

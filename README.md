@@ -1,3 +1,60 @@
 # Features Still for Sale
 
 A full-screen terminal program that narrows a syndicate's comics and columns to those that a newspaper can buy without intruding on another paper's exclusive territory.
+
+    stet build
+    tmp/main sample --start 2027-02-01
+
+Press Enter to pick the Alder Falls Courier. The catalog divides into available, soon free (within 90 days) and blocked. Press `b` and Enter to see the contracts, editions and counties in the way of a blocked feature:
+
+    Blocked: 1 contract in the way. This sale could start on 2030-01-01.
+
+    Harbor City Star, contract C-101
+    Runs 2024-01-01 to 2029-12-31.
+    Shares 20,500 of its 120,000 weekday copies: 17.09% (limit 15%).
+      County                          Holder   Customer     Shared
+      Alder                           14,000     18,000     14,000
+      Birch                            6,000      4,500      4,500
+      Harbor                          96,000      2,000      2,000
+
+In each county, two papers share the smaller of their sales. The customer is a rival if those copies add up to more than the contract's limit, as a share of the holder's copies in that edition. NOTES.md has this and the other choices that the spec left open.
+
+## Keys
+At first the sale is for every edition that the customer prints, starts today or on `--start`, and has no end.
+
+| Key | What it does |
+|-|-|
+| Up, Down, Page Up, Page Down, Home, End | Move or scroll. On the first screen, Tab goes to the counties |
+| Enter, Escape | Pick a customer or open a feature, and go back |
+| `a` `s` `b` | Jump to the available, soon free or blocked features |
+| `/` `n` | Find a paper or a feature by name, and find the next |
+| `e` | Sell weekday editions, Sunday editions or both |
+| `t` | Set the term to 13, 26, 52, 104 or 156 weeks, or no end |
+| `[` `]` | Start a week earlier or later |
+| `f` `l` | Type the sale's first or last day |
+| `r` | Read the files again |
+| `q` | Quit |
+
+## Your own records
+Put three UTF-8 CSV files in a folder, like those in sample/. The program only reads them.
+
+| File | Column | What it holds |
+|-|-|-|
+| features.csv | feature, kind | A name, and `comic` or `column` |
+| circulation.csv | paper, county | One row for each county where a paper sells. Spell a county the same way for every paper, and add the state if two share a name |
+| | weekday, sunday | Whole copies sold, or 0 |
+| contracts.csv | contract, feature, paper | Your reference, what was sold, and who holds it |
+| | editions | Where the holder carries it: `weekday`, `sunday` or `both` |
+| | starts, ends | The first and last days, as 2027-03-31. Leave `ends` blank for no end |
+| | exclusive | The editions that the promise covers: `weekday`, `sunday`, `both` or `none` |
+| | limit | The most of the holder's copies that another buyer may share, as a percentage such as 12.5. Blank with `none` |
+
+## What's proved
+For any records once they're loaded, and any sale:
+- A feature is available exactly when the sale would break no contract on any of its days, including contracts that start later. The catalog lists every feature once.
+- The contracts found to be in the way are exactly those that the sale would break, and a feature that isn't available has at least one.
+- Another paper's Sunday-only promise neither blocks nor delays a weekday sale.
+- Rivalry is decided from whole copies, with no rounding. The counties add up to the shared copies, and the rounded percentage is over the limit exactly when the true one is.
+- The day that a feature comes free is the first on which the whole sale could start. It's soon free exactly when that's 1 to 90 days after the chosen start.
+
+Reading the files and reporting their mistakes, converting dates, the keys, reloading, and turning those answers into words on the screen are only tested. The rules are also tested against a day-by-day model, and the built program is run on 150,000 contracts. That nothing overflows or goes out of range is checked at run time.
