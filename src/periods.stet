@@ -55,9 +55,10 @@ pub fn first_clear_start(taken: [Period], term: Term, earliest: Day) -> Day? {
 
   in_order = taken.sorted_by(period => period.first)
   var start = earliest
-  for at, period in in_order {
+  for period in in_order {
     invariant start >= earliest
-    invariant every passed in in_order[..at] { passed.last < start }
+
+    // Every day that has been passed over runs into some period, so the answer is the first.
     invariant every day: Day {
       if earliest <= day < start { not is_clear(taken, term, day) }
     }
