@@ -51,7 +51,7 @@ Put three UTF-8 CSV files in a folder, like those in sample/. The program only r
 
 ## What's proved
 For any records once they're loaded, and any sale:
-- A feature is available exactly when the sale would break no contract on any of its days, including contracts that start later. The catalog lists every feature once.
+- A feature is available exactly when the sale would break no contract on any of its days, including contracts that start later. Selling a paper what it has already bought counts as breaking one. The catalog lists every feature once.
 - The contracts found to be in the way are exactly those that the sale would break, and a feature that isn't available has at least one.
 - Another paper's Sunday-only promise neither blocks nor delays a weekday sale.
 - Rivalry is decided from whole copies, with no rounding. The counties add up to the shared copies, and the rounded percentage is over the limit exactly when the true one is.
