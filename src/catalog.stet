@@ -52,8 +52,25 @@ pub fn judge(feature: Frozen<Feature>, sale: Sale) -> Listing {
     else => :blocked
   }
 
+  // Without this step, the claim on the obstacles takes a long search.
+  proof filter_twice(
+    feature.contracts,
+    contract => sale.contested_editions(contract) is not none,
+    contract => contract.period.overlaps(sale.period()),
+    contract => sale.breaks(contract),
+  )
   obstacles = contested.filter(contract => contract.period.overlaps(sale.period()))
   Listing { feature, status, free_from, obstacles }
+}
+
+proof fn filter_twice<T: Exact>(
+  items: [T],
+  first: fn(T) -> Bool,
+  second: fn(T) -> Bool,
+  both: fn(T) -> Bool,
+) {
+  require every item in items { both(item) == (first(item) and second(item)) }
+  claim identical(items.filter(first).filter(second), items.filter(both))
 }
 
 // The features as they stand for one sale.
