@@ -56,8 +56,6 @@ pub fn first_clear_start(taken: [Period], term: Term, earliest: Day) -> Day? {
   in_order = taken.sorted_by(period => period.first)
   var start = earliest
   for period in in_order {
-    invariant start >= earliest
-
     // Every day that has been passed over runs into some period, so the answer is the first.
     invariant every day: Day {
       if earliest <= day < start { not is_clear(taken, term, day) }
