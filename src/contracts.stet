@@ -46,6 +46,12 @@ pub spec fn Sale.breaks(self, contract: Contract) -> Bool {
 // Returns why the sale and the contract can't both run in this edition, whatever their dates.
 pub fn Sale.conflict(self, contract: Contract, edition: Edition) -> Conflict? {
   claim (result is not none) == (@editions.has(edition) and contract.forbids(@customer, edition))
+  claim if result is some(conflict) {
+    match conflict {
+      :already_carried => contract.holder.name == @customer.name
+      :rival(limit) => contract.holder.name != @customer.name and contract.promise?.limit == limit
+    }
+  }
 
   if not @editions.has(edition) { return none }
   if contract.holder.name == @customer.name {

@@ -15,14 +15,34 @@ pub type Line =
   | county(name: Text, holder: Copies, customer: Copies, shared: Copies)
   | blank
 
-pub fn explain(listing: Listing, sale: Sale) -> List<Line> {
-  var lines: List<Line> = [:verdict(listing.status, verdict(listing))]
-  for contract in listing.obstacles.sorted_by(contract => contract.period.first) {
-    lines.push(:blank)
-    lines.append(obstacle(contract, sale))
-  }
+// Whether each county where both papers sell has a line with the figures on record, and the lines
+// add up to the copies that the papers share.
+spec fn lists_counties(lines: [Line], holder: Circulation, customer: Circulation) -> Bool {
+  listed_copies = lines.sum(line => if line is :county(_, _, _, shared) { shared } else { 0 })
+  listed_copies == overlap.copies_in_common(holder, customer)
+    and every name, held in holder.by_county {
+      if held > 0 and customer.by_county.get(name) is some(sold) and sold > 0 {
+        lines.has(:county(name, held, sold, min(held, sold)))
+      }
+    }
+}
 
+pub fn explain(listing: Listing, sale: Sale) -> List<Line> {
+  claim result[0] is :verdict(status, _) and status == listing.status
+  claim result.count(line => line is :heading(_)) == listing.obstacles.size
+
+  // After the verdict, the page is every contract's section, whole and in order of their starts.
+  claim result[1..] == by_start(listing.obstacles).flat_map(contract => section(contract, sale))
+
+  var lines: List<Line> = [:verdict(listing.status, verdict(listing))]
+  lines.append(by_start(listing.obstacles).flat_map(contract => section(contract, sale)))
   lines
+}
+
+fn by_start(obstacles: [Contract]) -> List<Contract> {
+  claim is_permutation(result, obstacles)
+
+  obstacles.sorted_by(contract => contract.period.first)
 }
 
 fn verdict(listing: Listing) -> Text {
@@ -35,25 +55,42 @@ fn verdict(listing: Listing) -> Text {
   }
 }
 
-fn obstacle(contract: Contract, sale: Sale) -> List<Line> {
+fn section(contract: Contract, sale: Sale) -> List<Line> {
+  claim result[1] == :heading(title(contract))
+  claim result.count(line => line is :heading(_)) == 1
+  claim result[3..] == reason(contract, sale, :weekday) + reason(contract, sale, :sunday)
+
   timing = if contract.period.first > sale.start { " It starts during this sale." } else { "" }
   var lines: List<Line> = [
-    :heading("{contract.holder.name}, contract {contract.id}"),
+    :blank,
+    :heading(title(contract)),
     :sentence("Runs {wording.dates(contract.period)}.{timing}"),
   ]
-  for edition in Edition.all {
-    conflict = sale.conflict(contract, edition) else continue
-    match conflict {
-      :already_carried =>
-        lines.push(:sentence("The customer has already bought it for its {edition.title} edition."))
-      :rival(limit) => {
-        holder = contract.holder.circulation(edition)
-        lines.append(rivalry(edition, holder, sale.customer.circulation(edition), limit))
-      }
-    }
+  for edition in Edition.all { lines.append(reason(contract, sale, edition)) }
+  lines
+}
+
+fn title(contract: Contract) -> Text { "{contract.holder.name}, contract {contract.id}" }
+
+// Says why the contract is in the way in this edition, or nothing if it isn't.
+fn reason(contract: Contract, sale: Sale, edition: Edition) -> List<Line> {
+  spec is_in_way = sale.editions.has(edition) and contract.forbids(sale.customer, edition)
+  claim result.is_empty() == not is_in_way
+  claim result.count(line => line is :heading(_)) == 0
+  claim if is_in_way and contract.holder.name != sale.customer.name {
+    lists_counties(result, contract.holder.circulation(edition), sale.customer.circulation(edition))
   }
 
-  lines
+  conflict = sale.conflict(contract, edition) else return []
+  match conflict {
+    :already_carried => [
+      :sentence("The customer has already bought it for its {edition.title} edition."),
+    ]
+    :rival(limit) => {
+      holder = contract.holder.circulation(edition)
+      rivalry(edition, holder, sale.customer.circulation(edition), limit)
+    }
+  }
 }
 
 fn rivalry(
@@ -62,6 +99,9 @@ fn rivalry(
   customer: Circulation,
   limit: Percent,
 ) -> List<Line> {
+  claim lists_counties(result, holder, customer)
+  claim result.count(line => line is :heading(_)) == 0
+
   shared = overlap.shared_copies(holder, customer)
   copies = "{shared.with_commas()} of its {holder.total.with_commas()} {edition.title} copies"
   share = percent_text(overlap.shown_percent(shared, holder.total))

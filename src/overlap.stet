@@ -51,6 +51,16 @@ pub fn SharedCounty.shared(self) -> Copies { min(@holder_copies, @other_copies) 
 // Returns the counties where both papers sell, with the most shared copies first.
 pub fn shared_counties(holder: Circulation, other: Circulation) -> List<SharedCounty> {
   claim result.sum(county => county.shared()) == copies_in_common(holder, other)
+  claim every county in result {
+    holder.by_county.get(county.name) == county.holder_copies
+      and other.by_county.get(county.name) == county.other_copies
+  }
+
+  claim every name, holder_copies in holder.by_county {
+    if holder_copies > 0 and other.by_county.get(name) is some(other_copies) and other_copies > 0 {
+      result.has(SharedCounty { name, holder_copies, other_copies })
+    }
+  }
 
   var counties = List<SharedCounty>()
   for name, holder_copies in holder.by_county {
