@@ -15,6 +15,15 @@ type FeatureIndex = Map<Text, Frozen<Feature>>
 // Both lists are sorted by name.
 pub data Syndicate { papers: List<Frozen<Paper>>, features: List<Frozen<Feature>> }
 
+spec fn contract_count(features: [Frozen<Feature>]) -> Int {
+  features.sum(feature => feature.contracts.size)
+}
+
+// Each row of circulation has two figures, for weekdays and for Sunday.
+spec fn figure_count(press: [Frozen<Paper>]) -> Int {
+  press.sum(paper => paper.weekday.by_county.size + paper.sunday.by_county.size)
+}
+
 pub fn read_folder(folder: Path) -> Syndicate {
   parse(
     io.read_text("{folder}/features.csv"),
@@ -24,6 +33,13 @@ pub fn read_folder(folder: Path) -> Syndicate {
 }
 
 pub fn parse(features_csv: Str, circulation_csv: Str, contracts_csv: Str) -> Syndicate {
+  // A row that isn't reported as a mistake is kept: there are as many records as rows.
+  claim if succeeds {
+    result.features.size == sheet.filled_rows(features_csv)
+      and figure_count(result.papers) == 2 * sheet.filled_rows(circulation_csv)
+      and contract_count(result.features) == sheet.filled_rows(contracts_csv)
+  }
+
   var features = read_features(features_csv)
   holders = read_circulation(circulation_csv)
   add_contracts(contracts_csv, holders, edit features)
@@ -31,10 +47,16 @@ pub fn parse(features_csv: Str, circulation_csv: Str, contracts_csv: Str) -> Syn
 }
 
 fn in_key_order<T: Copy + Owned>(index: Map<Text, T>) -> List<T> {
+  claim is_permutation(result, index.values())
+
   index.entry_list().sorted_by(entry => entry.key[..]).map(entry => entry.value)
 }
 
 fn read_features(text: Str) -> FeatureIndex {
+  claim if succeeds {
+    result.size == sheet.filled_rows(text) and contract_count(result.values()) == 0
+  }
+
   var row = Sheet.open("features.csv", text, ["feature", "kind"]), index = FeatureIndex()
   while row.next() {
     name = row.required("feature")
@@ -49,9 +71,13 @@ fn read_features(text: Str) -> FeatureIndex {
 }
 
 fn read_circulation(text: Str) -> PaperIndex {
+  claim if succeeds { figure_count(result.values()) == 2 * sheet.filled_rows(text) }
+
   var row = Sheet.open("circulation.csv", text, ["paper", "county", "weekday", "sunday"])
   var index = PaperIndex(), county_spellings = Map<Text, Text>()
   while row.next() {
+    invariant figure_count(index.values()) + 2 * row.rows_left() == 2 * sheet.filled_rows(text)
+
     name = row.required("paper")
     spelling = row.required("county")
     weekday = read_copies(row, "weekday")
@@ -85,9 +111,17 @@ fn read_copies(row: Sheet, column: Str) -> Copies {
 }
 
 fn add_contracts(text: Str, holders: PaperIndex, edit features: FeatureIndex) {
+  claim if succeeds {
+    contract_count(features.values())
+      == contract_count((old features).values()) + sheet.filled_rows(text)
+  }
+
   columns = ["contract", "feature", "paper", "editions", "starts", "ends", "exclusive", "limit"]
   var row = Sheet.open("contracts.csv", text, columns)
   while row.next() {
+    invariant contract_count(features.values()) + row.rows_left()
+      == contract_count((old features).values()) + sheet.filled_rows(text)
+
     name = row.required("feature")
     edit entry =
       features.get(unicode.name_key(name)) else fail row.mistake("{name} isn't in features.csv")

@@ -131,3 +131,45 @@ test "a mistake in the features is reported with its line" {
   expect mistake_in("", "Strip,cartoon")
     == `features.csv, line 2: kind should be comic or column, not "cartoon"`
 }
+
+test "a contract can have a different limit on Sundays, and even a repeated row is kept" {
+  sunday = "7,Strip,Star,both,2027-01-01,,sunday,5"
+  loaded = with_contracts("7,Strip,Star,both,2027-01-01,,weekday,60\n{sunday}\n{sunday}")
+  expect loaded.features[0].contracts.filter_map(contract => contract.promise) == [
+    Promise { editions: :weekday, limit: 60 },
+    Promise { editions: :sunday, limit: 5 },
+    Promise { editions: :sunday, limit: 5 },
+  ]
+}
+
+// Returns a row of `width` cells, which are empty but for one.
+fn lone_cell(column: Int, width: Int) -> Text {
+  "{",".repeat(column)}x{",".repeat(width - 1 - column)}"
+}
+
+test "a contract with just one cell filled is pointed out" {
+  expect mistake_in(",,,,,,,\n{lone_cell(each(0..8), 8)}").starts_with("contracts.csv, line 3: ")
+}
+
+test "a feature with just one cell filled is pointed out" {
+  expect mistake_in("", lone_cell(each(0..2), 2)).starts_with("features.csv, line 2: ")
+}
+
+test "circulation with just one cell filled is pointed out, even if that's in another column" {
+  expect circulation_mistake("paper,county,weekday,sunday,note\n{lone_cell(each(0..5), 5)}")
+    .starts_with("circulation.csv, line 2: ")
+}
+
+test "the rows after an empty one are still read" {
+  loaded = with_contracts(",,,,,,,\n\n ,,,\u{a0},,,,\n7,Strip,Star,both,2027-01-01,,both,5")
+  expect loaded.features[0].contracts.size == 1
+}
+
+test "a header that can be read in two ways is refused" {
+  (header, message) = each(
+    ("paper,county,weekday,sunday,sunday", "two columns have the same name"),
+    ("paper,county,weekday,sunday, Sunday", "two columns have the same name"),
+    ("paper,county,weekday,sunday,\"note", "a quote isn't closed"),
+  )
+  expect circulation_mistake("{header}\nStar,Lake,1,2,3") == "circulation.csv, line 1: {message}"
+}

@@ -31,6 +31,8 @@ pub type Circulation { pub readonly by_county: Map<Text, Copies>, pub readonly t
 pub fn Circulation.new() -> Circulation { Circulation { by_county: Map(), total: 0 } }
 
 pub fn Circulation.add(edit self, county: Str, copies: Copies) {
+  claim if succeeds { @by_county.size == (old self).by_county.size + 1 }
+
   if @by_county.has(county) { fail CountyError.listed_twice }
   total = @total.checked_add(copies) else fail CountyError.too_many_copies
   @by_county[county] = copies

@@ -10,11 +10,33 @@ pub Mistake is Shown {
 }
 
 pub type Sheet { file: Str, reader: csv.Reader }
+  claim not @reader.is_exact() and @reader.separator_byte() == ','
+
+spec fn is_filled(row: [List<u8>]) -> Bool {
+  any cell in row {
+    not every char in utf8_chars(cell) { is_blank_char(char) }
+  }
+}
+
+spec fn count_filled(rows: [List<List<u8>>]) -> Int { rows.count(row => is_filled(row)) }
+
+// The number of rows below a file's header that have anything in any cell.
+pub spec fn filled_rows(text: Str) -> Int {
+  rows = csv.table_of(csv.without_bom(text, true), ',')
+  if rows.is_empty() { 0 } else { count_filled(rows[1..]) }
+}
+
+// The number of those that haven't been read yet.
+pub spec fn Sheet.rows_left(self) -> Int { count_filled(csv.table_of(@reader.remaining(), ',')) }
 
 // The header has to have all of `columns`, in any order. Other columns are ignored.
 pub fn Sheet.open(file: Str, text: Str, columns: [Str]) -> Sheet {
+  claim if succeeds { result.rows_left() == filled_rows(text) }
+
   var reader = csv.named_reader(text, ',') catch e { fail invalid_csv(file, e) }
+  spec header = reader.names
   reader.rename_columns(name => name.trim().lower_ascii()) catch e { fail invalid_csv(file, e) }
+  proof csv.table_splits_at_first_record(header, csv.without_bom(text, true), ',')
   for column in columns {
     if not reader.names.any(name => name == column) {
       fail Mistake { file, line: 1, message: "there's no column called \"{column}\"" }
@@ -30,7 +52,14 @@ fn invalid_csv(file: Str, error: csv.ParseError) -> Mistake {
 
 // Moves to the next row that has anything in it, or returns false at the end of the file.
 pub fn Sheet.next(edit self) -> Bool {
+  // No row that has anything in it is passed over.
+  claim if succeeds {
+    (old self).rows_left() == if result { @rows_left() + 1 } else { 0 }
+  }
+
   loop {
+    invariant @rows_left() == (old self).rows_left()
+
     has_row = @reader.next() catch e { fail invalid_csv(@file, e) }
     if not has_row { return false }
     if @reader.row.any(cell => not cell.is_blank()) { return true }
