@@ -173,3 +173,97 @@ test "a header that can be read in two ways is refused" {
   )
   expect circulation_mistake("{header}\nStar,Lake,1,2,3") == "circulation.csv, line 1: {message}"
 }
+
+// The test below writes records out as someone might type them, and reads them back. Its world has
+// three features, papers and counties, so that rows often have much in common.
+type OneOfThree = Int where 0 <= it <= 2
+type Spelling = plain | shouted | spaced
+type Sold = Int where 1 <= it <= 5_000_000
+type LimitUnits = Int where 0 <= it <= 10_000
+
+data Deal {
+  id: OneOfThree,
+  feature: OneOfThree,
+  holder: OneOfThree,
+  editions: Editions,
+  days: (Day, Day),
+  promise: (Editions, LimitUnits)?,
+  spelling: Spelling,
+}
+
+type Deals = List<Deal> where it.size <= 12
+
+// Writes a row with its first `turn` cells moved to the end, so that the columns change places.
+fn typed_row(cells: [Text], turn: Size, spelling: Spelling = :plain) -> Text {
+  typed = List.filled_by(cells.size, at => {
+    cell = cells[(at + turn) % cells.size]
+    match spelling {
+      :plain => "\"{cell}\""
+      :shouted => "\"{cell.upper_ascii()}\""
+      :spaced => "\" {cell.replace(" ", "  ")} \""
+    }
+  })
+
+  "{typed.join(",")}\n"
+}
+
+fn Deal.period(self) -> Period {
+  Period { first: min(@days.0, @days.1), last: max(@days.0, @days.1) }
+}
+
+fn Deal.cells(self) -> List<Text> {
+  period = @period()
+  ends: Text = if period.is_endless() { "" } else { periods.day_text(period.last) }
+  terms: List<Text> = match @promise {
+    some((editions, units)) => [editions.name, "{units / 100}.{(units % 100).zero_pad(2)}"]
+    none => ["none", ""]
+  }
+
+  named: List<Text> = ["{@id}", "Strip {@feature}", "Paper {@holder}", @editions.name]
+  named + [periods.day_text(period.first), ends] + terms
+}
+
+test "whatever is written in the files is what's loaded" (
+  figures: [[(Sold, Sold, Spelling); 3]; 3],
+  deals: Deals,
+  turn: u8,
+) {
+  var circulation = typed_row(["paper", "county", "weekday", "sunday"], turn)
+  for county in 0..3 {
+    for number in reverse 0..3 {
+      (weekday, sunday, spelling) = figures[number][county]
+      cells: List<Text> = ["Paper {number}", "County {county}", weekday.with_commas(), "{sunday}"]
+      circulation.add(typed_row(cells, turn, spelling))
+    }
+  }
+
+  var signed = typed_row(
+    ["contract", "feature", "paper", "editions", "starts", "ends", "exclusive", "limit"],
+    turn,
+  )
+  for deal in deals { signed.add(typed_row(deal.cells(), turn, deal.spelling)) }
+  loaded = parse("feature,kind\nStrip 2,comic\nStrip 0,comic\nStrip 1,comic", circulation, signed)
+
+  expect loaded.papers.map(paper => paper.name.lower_ascii()) == ["paper 0", "paper 1", "paper 2"]
+  counties = loaded.papers[0].weekday.by_county.keys()
+  expect counties.map(county => county.lower_ascii()) == ["county 0", "county 1", "county 2"]
+  for number, paper in loaded.papers {
+    for at, county in counties {
+      (weekday, sunday, _) = figures[number][at]
+      expect paper.weekday.copies_in(county) == weekday and paper.sunday.copies_in(county) == sunday
+    }
+  }
+
+  expect loaded.features.map(feature => feature.name) == ["Strip 0", "Strip 1", "Strip 2"]
+  for number, feature in loaded.features {
+    expect feature.contracts == deals.filter(deal => deal.feature == number).map(deal => Contract {
+      id: "{deal.id}",
+      holder: loaded.papers[deal.holder],
+      editions: deal.editions,
+      period: deal.period(),
+      promise: deal.promise.map(((editions, units)) => {
+        Promise { editions, limit: Hundredths.units(units) }
+      }),
+    })
+  }
+}
