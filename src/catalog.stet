@@ -114,14 +114,16 @@ pub proof fn no_rival_runs_it(feature: Frozen<Feature>, sale: Sale, day: Day, ed
   }
 }
 
-// Another paper's Sunday promise neither blocks nor delays a weekday sale.
+// Another paper's Sunday promise neither blocks nor delays a weekday sale, wherever it's listed.
 pub proof fn sunday_promise_is_harmless(
   before: Frozen<Feature>,
   after: Frozen<Feature>,
   added: Contract,
+  at: Size,
   sale: Sale,
 ) {
-  require identical(after.contracts, before.contracts + [added])
+  require at <= before.contracts.size
+  require identical(after.contracts, before.contracts[..at] + [added] + before.contracts[at..])
   require added.holder.name != sale.customer.name
   require added.promise is some(promise) and promise.editions is :sunday
   require sale.editions is :weekday

@@ -19,7 +19,14 @@ pub data Contract {
 // A sale that's being considered.
 pub data Sale { customer: Frozen<Paper>, editions: Editions, start: Day, term: Term }
 
-pub fn Sale.period(self) -> Period { @term.starting(@start) }
+pub fn Sale.period(self) -> Period {
+  claim every day: Day {
+    result.has(day)
+      == (day >= @start and if @term is :days(count) { day - @start < count } else { true })
+  }
+
+  @term.starting(@start)
+}
 
 pub type Conflict =
   | already_carried  // The contract is the customer's own.

@@ -15,6 +15,8 @@ pub table Editions | title: Str {
 }
 
 pub fn Editions.has(self, edition: Edition) -> Bool {
+  claim result == not ((self, edition) is (:weekday, :sunday) | (:sunday, :weekday))
+
   match self {
     :both => true
     :weekday => edition is :weekday
@@ -32,6 +34,10 @@ pub fn Circulation.new() -> Circulation { Circulation { by_county: Map(), total:
 
 pub fn Circulation.add(edit self, county: Str, copies: Copies) {
   claim if succeeds { @by_county.size == (old self).by_county.size + 1 }
+  claim if succeeds { @by_county.get(county) == copies }
+  claim every other: Text {
+    other == county or @by_county.get(other) == (old self).by_county.get(other)
+  }
 
   if @by_county.has(county) { fail CountyError.listed_twice }
   total = @total.checked_add(copies) else fail CountyError.too_many_copies
@@ -49,6 +55,8 @@ pub fn Paper.new(name: Str) -> Paper {
 }
 
 pub fn Paper.circulation(self, edition: Edition) -> read Circulation {
+  claim identical(result, if edition is :sunday { @sunday } else { @weekday })
+
   match edition {
     :weekday => @weekday
     :sunday => @sunday
@@ -57,6 +65,10 @@ pub fn Paper.circulation(self, edition: Edition) -> read Circulation {
 
 // Returns the editions in which the paper sells any copies.
 pub fn Paper.editions(self) -> Editions? {
+  claim every edition: Edition {
+    (result is some(printed) and printed.has(edition)) == (@circulation(edition).total > 0)
+  }
+
   match (@weekday.total > 0, @sunday.total > 0) {
     (true, true) => :both
     (true, false) => :weekday
@@ -66,5 +78,9 @@ pub fn Paper.editions(self) -> Editions? {
 }
 
 pub fn Paper.prints(self, editions: Editions) -> Bool {
+  claim result == every edition: Edition {
+    if editions.has(edition) { @circulation(edition).total > 0 }
+  }
+
   @editions() == :both or @editions() == editions
 }

@@ -72,3 +72,6 @@ pub fn first_clear_start(taken: [Period], term: Term, earliest: Day) -> Day? {
 pub fn parse_day(text: Str) -> Day? { time.Date.parse(text)?.day_number() }
 
 pub fn day_text(day: Day) -> Text { "{time.Date.from_day_number(day)}" }
+
+// A salesperson who types in the date that was shown gets the day that was meant.
+pub proof fn shown_day_reads_back(day: Day) { claim parse_day(day_text(day)) == day }

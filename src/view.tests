@@ -248,3 +248,9 @@ test "a name can't send commands to the terminal" {
     .text()
     .contains("\x1b")
 }
+
+test "a paper that only prints on Sundays is only sold Sunday editions" {
+  screen = screen_after("/Summit\r\re")
+  expect screen.contains("Editions Sunday e editions")
+  expect screen.contains("Summit Sunday Post only has Sunday copies on record.")
+}
