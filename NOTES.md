@@ -23,7 +23,7 @@
 - A contract is refused if its feature or paper isn't listed, or if it has a promise in an edition where its holder has no copies. That applies to expired contracts too.
 - A contract's reference may be on several rows, as for several features or a different limit on Sundays. Every row is honored.
 - The same circulation figures are used for every date.
-- Names are matched without regard to case or extra spaces. Columns may be in any order, and other columns and empty rows are ignored.
+- Names are matched without regard to case, extra spaces or invisible characters such as a zero-width space. Columns may be in any order, and other columns and empty rows are ignored.
 - A limit has at most two decimals. A percentage on the screen is rounded up to two.
 - Moving a sale's start keeps its length. Its dates carry over to the next customer, and may be in the past.
 - At the start, the first mistake in the files ends the program with exit code 1. On a reload, the mistake is shown and the earlier records stay in use.

@@ -1,3 +1,5 @@
+import ./overlap
+
 const circulation_header = "paper,county,weekday,sunday\n"
 
 fn circulation_mistake(text: Str) -> Text {
@@ -267,3 +269,12 @@ test "whatever is written in the files is what's loaded" (
     })
   }
 }
+
+test "an invisible character doesn't make a different county, and so hide an overlap" {
+  pasted = each("Lake\u{200b}", "\u{feff}Lake", "La\u{ad}ke", "Lake \u{200e}")
+  found = papers_in("{circulation_header}Bugle,Lake,5,0\nStar,{pasted},10,0")
+  expect overlap.shared_copies(found[1].weekday, found[0].weekday) == 5
+}
+
+expect circulation_mistake("{circulation_header}Star,\u{200b},1,1")
+  == "circulation.csv, line 2: county is blank"
