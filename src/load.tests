@@ -278,3 +278,38 @@ test "an invisible character doesn't make a different county, and so hide an ove
 
 expect circulation_mistake("{circulation_header}Star,\u{200b},1,1")
   == "circulation.csv, line 2: county is blank"
+
+const stray_quote = "a quote here runs on into the next row. Remove it, or join the cell's lines"
+
+fn noted_contracts(rows: Str) -> Syndicate {
+  parse(
+    "feature,kind\nStrip,comic",
+    "{circulation_header}Star,Lake,10,20",
+    "contract,feature,paper,editions,starts,ends,exclusive,limit,note\n{rows}",
+  )
+}
+
+test "two stray quotes, such as ditto marks, can't hide a contract inside a cell" {
+  terms = "Strip,Star,both,2027-01-01,,both,5"
+  break_between = each("\n", "\r\n", "\n\n", "\n3,{terms},\n")
+  rows = each("1,{terms},\"{break_between}2,{terms},\"", "\"1,{terms},{break_between}2\",{terms},")
+  expect noted_contracts(rows) fails sheet.Mistake {
+    file: "contracts.csv",
+    line: 2,
+    message: stray_quote,
+  }
+}
+
+test "two stray quotes can't hide a county's copies" {
+  (text, line) = each(
+    ("paper,county,weekday,sunday\nStar,\"Lake,1,1\nStar,Pine\",1,1", 2),
+    ("paper,county,weekday,sunday,\"note\nStar,Lake,1,1,old\"", 1),
+  )
+  expect circulation_mistake(text) == "circulation.csv, line {line}: {stray_quote}"
+}
+
+test "a note can still have several lines, and commas" {
+  note = each("Signed\nby Ann", "1,000\n2,000", "Copies to\na, b, c, d, e, f, g, h, i")
+  loaded = noted_contracts("1,Strip,Star,both,2027-01-01,,both,5,\"{note}\"")
+  expect loaded.features[0].contracts.size == 1
+}

@@ -37,6 +37,7 @@ pub fn Sheet.open(file: Str, text: Str, columns: [Str]) -> Sheet {
   spec header = reader.names
   reader.rename_columns(name => name.trim().lower_ascii()) catch e { fail invalid_csv(file, e) }
   proof csv.table_splits_at_first_record(header, csv.without_bom(text, true), ',')
+  if hides_a_row(reader.names) { fail Mistake { file, line: 1, message: stray_quote } }
   for column in columns {
     if not reader.names.any(name => name == column) {
       fail Mistake { file, line: 1, message: "there's no column called \"{column}\"" }
@@ -48,6 +49,22 @@ pub fn Sheet.open(file: Str, text: Str, columns: [Str]) -> Sheet {
 
 fn invalid_csv(file: Str, error: csv.ParseError) -> Mistake {
   Mistake { file, line: error.line, message: "{error.kind.message()}" }
+}
+
+const stray_quote = "a quote here runs on into the next row. Remove it, or join the cell's lines"
+
+// Stray quotes in one column of two rows make valid CSV, in which one cell holds the end of the
+// first row and the start of the second. A note's commas are followed by spaces, so it's let by.
+fn hides_a_row(cells: [Text]) -> Bool {
+  for column, cell in cells {
+    (first_line, some(rest)) = cell.cut('\n') else continue
+    last_line = rest.cut_last('\n').1 else rest
+    fits_columns =
+      first_line.count(",") == cells.size - 1 - column and last_line.count(",") == column
+    if fits_columns and cell.count(",") > cell.count(", ") { return true }
+  }
+
+  false
 }
 
 // Moves to the next row that has anything in it, or returns false at the end of the file.
@@ -62,6 +79,7 @@ pub fn Sheet.next(edit self) -> Bool {
 
     has_row = @reader.next() catch e { fail invalid_csv(@file, e) }
     if not has_row { return false }
+    if hides_a_row(@reader.row) { fail @mistake(stray_quote) }
     if @reader.row.any(cell => not cell.is_blank()) { return true }
   }
 }
