@@ -4,25 +4,32 @@ import ./catalog { Catalog, Status }
 import ./contracts { Sale }
 import ./explanation { Line }
 import ./load { Syndicate }
+import ./papers { Editions }
 import ./periods { Day, DayCount, Term }
 
 // 13, 26, 52, 104 and 156 weeks.
 const usual_terms: [DayCount] = [91, 182, 364, 728, 1_092]
 
 // A customer's catalog, and the salesperson's place in it.
-pub data Visit {
-  catalog: Frozen<Catalog>,
-  row: Size = 0,
-  opened: Frozen<List<Line>>? = none,  // The explanation of that row, while it's open.
+pub type Visit {
+  pub readonly catalog: Frozen<Catalog>,
+  pub readonly row: Size = 0,
+  pub readonly opened: Frozen<List<Line>>? = none,
 }
+  // An open page explains the selected feature, for the sale as it now stands.
+  claim if @opened is some(lines) {
+    @row < @catalog.listings.size
+      and lines.value == explanation.explain(@catalog.listings[@row], @catalog.sale)
+  }
 
-pub fn Visit.open(edit self) {
+fn Visit.open(edit self) {
   listing = @catalog.listings.get(@row) else return
   @opened = Frozen.of(explanation.explain(listing, @catalog.sale))
 }
 
-pub fn Visit.go_to(edit self, status: Status) {
-  if @catalog.listings.find_where(listing => listing.status == status) is some(row) { @row = row }
+fn Visit.select(edit self, row: Size) {
+  @opened = none
+  @row = row
 }
 
 pub table Question | title: Str              | hint: Str {
@@ -37,16 +44,30 @@ pub data Prompt { question: Question, typed: Text = "" }
 type Refusal { message: Text }
 
 // The state is copied for each key, so its large parts are Frozen.
-pub data App {
-  syndicate: Frozen<Syndicate>,
+pub type App {
+  pub readonly syndicate: Frozen<Syndicate>,
   // The dates that the next customer's sale begins with.
-  start: Day,
-  term: Term = :endless,
-  paper_row: Size = 0,
-  visit: Visit? = none,
-  prompt: Prompt? = none,
-  last_search: Text = "",
-  notice: Text = "",
+  pub readonly start: Day,
+  pub readonly term: Term = :endless,
+  pub paper_row: Size = 0,
+  pub readonly visit: Visit? = none,
+  pub prompt: Prompt? = none,
+  pub last_search: Text = "",
+  pub notice: Text = "",
+}
+  // The catalog is never left over from earlier records or other dates.
+  claim if @visit is some(visit) {
+    identical(visit.catalog.value, Catalog.new(@syndicate.features, visit.catalog.sale))
+      and visit.catalog.sale.start == @start
+      and visit.catalog.sale.term == @term
+  }
+  claim if @visit is some(visit) { can_be_judged(visit.catalog.sale, @syndicate) }
+
+// Whether the customer's figures are those on record, and it has copies in each edition of the
+// sale.
+spec fn can_be_judged(sale: Sale, syndicate: Syndicate) -> Bool {
+  sale.customer.prints(sale.editions)
+    and any paper in syndicate.papers { identical(paper, sale.customer) }
 }
 
 pub fn App.new(take syndicate: Syndicate, start: Day) -> App {
@@ -62,6 +83,20 @@ pub fn App.pick_customer(edit self) {
 
   sale = Sale { customer, editions, start: @start, term: @term }
   @visit = Visit { catalog: Frozen.of(Catalog.new(@syndicate.features, sale)) }
+}
+
+pub fn App.select_feature(edit self, row: Size) {
+  if edit @visit is some(visit) { visit.select(row) }
+}
+
+pub fn App.open_feature(edit self) {
+  if edit @visit is some(visit) { visit.open() }
+}
+
+pub fn App.go_to(edit self, status: Status) {
+  if @visit?.catalog.listings.find_where(listing => listing.status == status) is some(row) {
+    @select_feature(row)
+  }
 }
 
 pub fn App.go_back(edit self) {
@@ -87,13 +122,17 @@ fn Visit.revise(edit self, syndicate: Syndicate, sale: Sale) {
   }
 }
 
-fn App.change_sale(edit self, change: fn(edit Sale)) {
+fn App.change_sale(edit self, editions: Editions, start: Day, term: Term) {
+  proved require if @visit is some(visit) { visit.catalog.sale.customer.prints(editions) }
+
   edit visit = @visit else return
-  var sale = copy visit.catalog.sale
-  change(edit sale)
-  visit.revise(@syndicate, sale)
-  @start = sale.start
-  @term = sale.term
+  visit.revise(@syndicate, Sale { ..visit.catalog.sale, editions, start, term })
+  @start = start
+  @term = term
+}
+
+fn App.set_dates(edit self, start: Day, term: Term) {
+  if @visit is some(visit) { @change_sale(visit.catalog.sale.editions, start, term) }
 }
 
 pub fn App.next_editions(edit self) {
@@ -106,18 +145,16 @@ pub fn App.next_editions(edit self) {
     return
   }
 
-  @change_sale((edit sale) => {
-    sale.editions = match sale.editions {
-      :both => :weekday
-      :weekday => :sunday
-      :sunday => :both
-    }
-  })
+  editions: Editions = match visit.catalog.sale.editions {
+    :both => :weekday
+    :weekday => :sunday
+    :sunday => :both
+  }
+
+  @change_sale(editions, @start, @term)
 }
 
-pub fn App.next_term(edit self) {
-  @change_sale((edit sale) => { sale.term = term_after(sale.term) })
-}
+pub fn App.next_term(edit self) { @set_dates(@start, term_after(@term)) }
 
 fn term_after(term: Term) -> Term {
   :days(count) = term else return :days(usual_terms[0])
@@ -134,7 +171,7 @@ pub fn App.move_start(edit self, days: Int) {
     return
   }
 
-  @set_start(start)
+  @set_dates(start, @term)
 }
 
 pub fn App.ask(edit self, question: Question) { @prompt = Prompt { question } }
@@ -145,7 +182,7 @@ pub fn App.submit(edit self) {
   answer = copy prompt.typed.trim()
   match prompt.question {
     :name_part => @find(answer)
-    :first_day => @set_start(typed_day(answer))
+    :first_day => @set_dates(typed_day(answer), @term)
     :last_day =>
       @set_end(if answer.is_empty() { periods.end_of_calendar } else { typed_day(answer) })
   } catch refusal {
@@ -160,17 +197,13 @@ fn typed_day(answer: Str) -> Day {
   periods.parse_day(answer) else fail Refusal { message: "Type a date such as 2027-03-31." }
 }
 
-fn App.set_start(edit self, start: Day) {
-  @change_sale((edit sale) => { sale.start = start })
-}
-
 fn App.set_end(edit self, last: Day) {
   if last < @start {
     fail Refusal { message: "The sale can't end before it starts." }
   }
 
   term: Term = if last == periods.end_of_calendar { :endless } else { :days(last - @start + 1) }
-  @change_sale((edit sale) => { sale.term = term })
+  @set_dates(@start, term)
 }
 
 fn App.find(edit self, wanted: Str) {
@@ -180,35 +213,34 @@ fn App.find(edit self, wanted: Str) {
 
 // Moves to the next paper or feature whose name has what was last searched for.
 pub fn App.find_next(edit self) {
-  wanted = @last_search
-  was_found = if edit @visit is some(visit) {
-    move_to_match(
-      visit.catalog.listings.map(listing => listing.feature.name),
-      wanted,
-      edit visit.row,
-    )
+  found = if @visit is some(visit) {
+    next_match(visit.catalog.listings.map(listing => listing.feature.name), @last_search, visit.row)
   } else {
-    move_to_match(@syndicate.papers.map(paper => paper.name), wanted, edit @paper_row)
+    next_match(@syndicate.papers.map(paper => paper.name), @last_search, @paper_row)
   }
 
-  if not was_found { @notice = "No name here has \"{wanted}\" in it." }
+  row = found else {
+    @notice = "No name here has \"{@last_search}\" in it."
+    return
+  }
+
+  if @visit is none { @paper_row = row } else { @select_feature(row) }
 }
 
-fn move_to_match(names: [Text], wanted: Str, edit row: Size) -> Bool {
+fn next_match(names: [Text], wanted: Str, row: Size) -> Size? {
   key = unicode.name_key(wanted)
   for step in 1..=names.size {
     next = (row + step) % names.size
-    if unicode.name_key(names[next]).contains(key) {
-      row = next
-      return true
-    }
+    if unicode.name_key(names[next]).contains(key) { return next }
   }
 
-  false
+  none
 }
 
 // Takes up newly loaded records, and keeps the salesperson's place if it's still there.
 pub fn App.reload(edit self, take syndicate: Syndicate) {
+  claim identical(@syndicate.value, old syndicate)
+
   same_paper = if @syndicate.papers.get(@paper_row) is some(selected) {
     syndicate.papers.find_where(paper => paper.name == selected.name)
   } else {

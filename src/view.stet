@@ -15,10 +15,10 @@ pub fn show(edit app: App) {
   })
 
   terms.show(edit app)
-  if edit app.visit is some(visit) {
+  if app.visit is some(visit) {
     match visit.opened {
       some(lines) => feature.show(visit.catalog.listings[visit.row].feature.name, lines)
-      none => listings.show(edit visit)
+      none => listings.show(edit app)
     }
   } else {
     customers.show(edit app)

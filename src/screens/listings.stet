@@ -1,6 +1,6 @@
 // The catalog, divided into available, soon free and blocked.
 import extra/term_ui as ui
-import ../app { Visit }
+import ../app { App }
 import ../catalog { Listing, Status }
 import ../wording
 import ./styles
@@ -12,11 +12,12 @@ const columns = [
   ui.TableColumn { title: "Why" },
 ]
 
-pub fn show(edit visit: Visit) {
+pub fn show(edit app: App) {
+  visit = app.visit else return
   ui.panel("Catalog", height: :fill, gap: 1, padding: (1, 0), () => {
     rows = visit.catalog.listings
     totals(rows)
-    visit.row = ui.table_list("features", columns, rows.size, visit.row, (row, column) => {
+    selected = ui.table_list("features", columns, rows.size, visit.row, (row, column) => {
       listing = rows[row]
       match column {
         0 => ui.label(listing.status.title, style: styles.of_status(listing.status))
@@ -25,12 +26,14 @@ pub fn show(edit visit: Visit) {
         else => ui.label(wording.summary(listing, visit.catalog.sale))
       }
     })
+
+    app.select_feature(selected)
   })
 
-  if ui.is_pressed(:enter, help: "open") { visit.open() }
-  if ui.is_pressed(:char('a')) { visit.go_to(:available) }
-  if ui.is_pressed(:char('s')) { visit.go_to(:soon) }
-  if ui.is_pressed(:char('b')) { visit.go_to(:blocked) }
+  if ui.is_pressed(:enter, help: "open") { app.open_feature() }
+  if ui.is_pressed(:char('a')) { app.go_to(:available) }
+  if ui.is_pressed(:char('s')) { app.go_to(:soon) }
+  if ui.is_pressed(:char('b')) { app.go_to(:blocked) }
 }
 
 fn totals(rows: [Listing]) {
