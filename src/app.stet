@@ -108,7 +108,9 @@ pub fn App.go_back(edit self) {
 fn Visit.revise(edit self, syndicate: Syndicate, sale: Sale) {
   revised = Catalog.new(syndicate.features, sale)
   same_feature = if @catalog.listings.get(@row) is some(selected) {
-    revised.listings.find_where(listing => listing.feature.name == selected.feature.name)
+    revised.listings.find_where(
+      listing => is_same_name(listing.feature.name, selected.feature.name)
+    )
   } else {
     none
   }
@@ -121,6 +123,8 @@ fn Visit.revise(edit self, syndicate: Syndicate, sale: Sale) {
     if was_open { @open() }
   }
 }
+
+fn is_same_name(a: Str, b: Str) -> Bool { unicode.name_key(a) == unicode.name_key(b) }
 
 fn App.change_sale(edit self, editions: Editions, start: Day, term: Term) {
   proved require if @visit is some(visit) { visit.catalog.sale.customer.prints(editions) }
@@ -228,7 +232,7 @@ pub fn App.find_next(edit self) {
 }
 
 fn next_match(names: [Text], wanted: Str, row: Size) -> Size? {
-  key = unicode.name_key(wanted)
+  key = unicode.name_key(unicode.words(wanted).join(" "))
   for step in 1..=names.size {
     next = (row + step) % names.size
     if unicode.name_key(names[next]).contains(key) { return next }
@@ -242,7 +246,7 @@ pub fn App.reload(edit self, take syndicate: Syndicate) {
   claim identical(@syndicate.value, old syndicate)
 
   same_paper = if @syndicate.papers.get(@paper_row) is some(selected) {
-    syndicate.papers.find_where(paper => paper.name == selected.name)
+    syndicate.papers.find_where(paper => is_same_name(paper.name, selected.name))
   } else {
     none
   }

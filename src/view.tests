@@ -179,6 +179,7 @@ test "a sale can't be moved off the calendar" {
 
 test "a paper or a feature can be found by part of its name" {
   expect selection_after("/TIDE\r") == "Tidewater Times"
+  expect selection_after("/city  star\r") == "Harbor City Star"
   expect selection_after("\r/the\r").contains("The Patient Gardener")
   expect selection_after("\r/the\rn").contains("Under the Hood")
   expect selection_after("\r/the\rnn").contains("The Patient Gardener")
@@ -196,6 +197,34 @@ test "reloading keeps the customer, with its new figures" {
   app = reloaded_visit("Bugle,Lake,1,1\nStar,Lake,7,7")
   expect app.paper_row == 1
   expect app.visit is some(visit) and visit.catalog.sale.customer.weekday.total == 7
+}
+
+fn two_features(customer: Str, strip: Str) -> load.Syndicate {
+  load.parse(
+    "feature,kind\nAdvice,column\n{strip},comic",
+    "paper,county,weekday,sunday\nBugle,Lake,1,1\n{customer},Lake,1,1",
+    "contract,feature,paper,editions,starts,ends,exclusive,limit",
+  )
+}
+
+fn opened_after_reloading(take syndicate: load.Syndicate) -> (Text, Text)? {
+  var app = app_with(two_features("STAR", "STRIP"))
+  app.paper_row = 1
+  app.pick_customer()
+  app.select_feature(1)
+  app.open_feature()
+  app.reload(syndicate)
+  visit = try app.visit
+  _ = try visit.opened
+  (visit.catalog.sale.customer.name, visit.catalog.listings[visit.row].feature.name)
+}
+
+test "reloading keeps the place though a name's case was corrected" {
+  expect opened_after_reloading(two_features("Star", "Strip")) is some(("Star", "Strip"))
+}
+
+test "reloading closes a feature that's gone" {
+  expect opened_after_reloading(two_features("STAR", "Other")) is none
 }
 
 test "reloading ends a sale whose customer or edition is gone" {
