@@ -58,6 +58,23 @@ test "a missing file is named" {
   expect Log.lines == ["forsale: \"records/circulation.csv\": no such file or folder"]
 }
 
+test "contracts that are missing, emptied or not UTF-8 are never taken for no contracts" {
+  header = "contract,feature,paper,editions,starts,ends,exclusive,limit\n"
+  match each(0..3) {
+    0 => io.remove("records/contracts.csv")
+    1 => io.save("records/contracts.csv", "")
+    else => io.save("records/contracts.csv", concat([header, [0xe9]]))
+  }
+
+  expect main() == 1 and Stdout.out.is_empty()
+  expect Log.lines.size == 1 and Log.lines[0].contains("contracts.csv")
+}
+
+test "a start that isn't a date is refused, and isn't taken for today" {
+  Env.arguments = ["records", "--start", "2027-02-30"]
+  expect main() == 2 and Stdout.out.is_empty()
+}
+
 test "the sale starts on the local date, unless --start gives one" {
   run_as_written()
   (rule, offset) = each(("AAA+12", -12h), ("BBB-12", 12h))

@@ -4,6 +4,7 @@ import ./periods
 import ./samples
 
 const down = "\x1b[B"
+const page_down = "\x1b[6~"
 const escape = "\x1b"
 
 fn app_with(take syndicate: load.Syndicate) -> App {
@@ -21,9 +22,14 @@ fn frame_after(keys: Str, take app: App) -> tui.Frame {
   render(edit session, edit app)
 }
 
-// Drops the sides of the panels, and the spaces that line things up.
+// Drops the sides of the panels, the scroll bar, and the spaces that line things up.
 fn tidy(text: Str) -> Text {
-  text.replace("│", " ").lines().map(line => line.words().list().join(" ")).join("\n")
+  text
+    .replace("│", " ")
+    .replace("┃", " ")
+    .lines()
+    .map(line => line.words().list().join(" "))
+    .join("\n")
 }
 
 fn screen_after(keys: Str) -> Text {
@@ -112,6 +118,71 @@ test "opening a blocked feature shows the contracts, editions and counties in th
     Birch 9,000 5,500 5,500
     Harbor 120,000 2,800 2,800
     """)
+}
+
+// Five rivals each hold all of 30 features, and share 30 counties with the first paper.
+fn crowded_app() -> App {
+  var features = "feature,kind\n", circulation = "paper,county,weekday,sunday\n"
+  var signed = "contract,feature,paper,editions,starts,ends,exclusive,limit\n"
+  for number in 10..40 {
+    features.add("Strip {number},comic\n")
+    circulation.add("Bugle,County {number},2000000,0\n")
+    for rival in 1..=5 {
+      circulation.add("Rival {rival},County {number},10000{rival}{number},0\n")
+      signed.add("C-{number},Strip {number},Rival {rival},weekday,2020-01-01,,weekday,5\n")
+    }
+  }
+
+  app_with(load.parse(features, circulation, signed))
+}
+
+// Types the keys on a terminal of 80 by 24, and returns that screen and each one that follows as
+// `scroll` is pressed.
+fn scrolled_screens(keys: Str, scroll: Str, times: Int) -> Text {
+  var app = crowded_app(), session = ui.Session.new((80, 24)), seen = ""
+  _ = render(edit session, edit app)
+  session.send_keys(keys, uses_alt: false)
+  for _ in 0..=times {
+    seen.add(tidy(render(edit session, edit app).text()))
+    session.send_keys(scroll, uses_alt: false)
+  }
+
+  seen
+}
+
+test "scrolling a long page reaches every contract and county, even after a date is typed" {
+  seen = scrolled_screens(each("\r\r", "\r\rf2027-03-01\r"), page_down, 15)
+  expect seen.contains("Blocked: 5 contracts in the way.")
+  for rival in 1..=5 {
+    expect seen.contains("Rival {rival}, contract C-10\n")
+    for number in 10..40 {
+      expect seen.contains("County {number} 10,000,{rival}{number} 2,000,000 2,000,000\n")
+    }
+  }
+}
+
+test "scrolling a long catalog reaches every feature" {
+  seen = scrolled_screens("\r", down, 30)
+  for number in 10..40 {
+    expect seen.contains("Blocked Strip {number} comic Rival 1 and 4 more")
+  }
+}
+
+test "the date on the screen is the first that can be sold, for every sample customer and feature" {
+  var app = app_with(samples.syndicate())
+  app.paper_row = each(0..6)
+  app.pick_customer()
+  for _ in 0..each(0, 1, 3) { app.next_term() }
+  for row in 0..app.syndicate.features.size {
+    app.select_feature(row)
+    (_, some(promised)) =
+      tidy(frame_after("\r", app).text()).cut_text("could start on ") else continue
+    first = periods.parse_day(promised[..10]) else panic("that isn't a date")
+    for day in [first - 1, first] {
+      screen = frame_after("\rf{periods.day_text(day)}\r", app).text()
+      expect screen.contains("Available: this sale") == (day == first)
+    }
+  }
 }
 
 test "an opened feature says when it comes free" {
