@@ -117,6 +117,17 @@ fn mistake_in(rows: Str, features: Str = "Strip,comic") -> Text {
   "no mistake"
 }
 
+test "a weekday promise needs weekday copies too" {
+  expect parse(
+    "feature,kind\nStrip,comic",
+    "{circulation_header}Post,Lake,0,20",
+    """
+      contract,feature,paper,editions,starts,ends,exclusive,limit
+      1,Strip,Post,both,2027-01-01,,{each("weekday", "both")},5
+      """,
+  ) fails sheet.Mistake { message: "Post has a weekday promise, but no weekday copies", .. }
+}
+
 test "a limit is never guessed or rounded" {
   limit = each("", "%", "-1", "100.01", "12.345", "ten")
   expect mistake_in("1,Strip,Star,both,2027-01-01,,both,{limit}")

@@ -161,6 +161,20 @@ test "scrolling a long page reaches every contract and county, even after a date
   }
 }
 
+test "scrolling the first screen reaches every county of a paper" {
+  seen = scrolled_screens("\t", page_down, 2)
+  for number in 10..40 { expect seen.contains("County {number} 2,000,000 0\n") }
+}
+
+test "the last of many papers can be picked" {
+  app = app_with_only(List.filled_by(90, n => "Paper {n + 10},Lake,1,1").join("\n"))
+  expect frame_after("\x1b[F\r", app).text().contains("Selling to Paper 99")
+}
+
+test "an opened feature is titled with its own name" {
+  expect screen_after("\r/marm\r\r").contains("╭ Marmalade ")
+}
+
 test "scrolling a long catalog reaches every feature" {
   seen = scrolled_screens("\r", down, 30)
   for number in 10..40 {
@@ -191,6 +205,7 @@ test "an opened feature says when it comes free" {
     ("s", "Soon free: 1 contract in the way. This sale could start on 2027-03-01."),
     ("b{down}", "Blocked: 2 contracts in the way. This sale could start on 2030-04-01."),
     ("b{down}{down}", "The customer has already bought it for its Sunday edition."),
+    ("b{down}{down}", "The customer has already bought it for its weekday edition."),
     ("b{down}{down}{down}", "Blocked: 1 contract in the way. Waiting won't free it."),
   )
   expect screen_after("\r{keys}\r").contains(sentence)
@@ -222,6 +237,24 @@ test "a short sale can end before a later contract, until it's put off" {
   expect screen_after("\rtt]]]]]").contains("Blocked Night Shift")
   expect screen_after("\rtt]]]]][").contains("Available Night Shift")
   expect screen_after("\rtttttt") == screen_after("\r")
+}
+
+test "each term, and a typed last day, gives the sale the days that it names" {
+  (keys, dates) = each(
+    ("t", "2027-05-02 (13 weeks)"),
+    ("ttt", "2028-01-30 (52 weeks)"),
+    ("tttt", "2029-01-28 (104 weeks)"),
+    ("ttttt", "2030-01-27 (156 weeks)"),
+    ("l2027-02-01\r", "2027-02-01 (1 day)"),
+    ("l2027-02-10\r", "2027-02-10 (10 days)"),
+  )
+  expect screen_after("\r{keys}").contains("Runs 2027-02-01 to {dates}")
+}
+
+test "a contract is upcoming until its first day" {
+  night_shift = "Blocked Night Shift comic Birchwood Bugle (weekday)"
+  expect screen_after("\rf2027-08-31\r").contains("{night_shift}, upcoming\n")
+  expect screen_after("\rf2027-09-01\r").contains("{night_shift}\n")
 }
 
 test "the dates carry over to the next customer" {
