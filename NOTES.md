@@ -24,6 +24,7 @@
 - A contract's reference may be on several rows, as for several features or a different limit on Sundays. Every row is honored.
 - The same circulation figures are used for every date.
 - Names are matched without regard to case, extra spaces or invisible characters such as a zero-width space. Columns may be in any order, and other columns and empty rows are ignored.
+- A row needs as many cells as the header, unless its line is completely empty. No two columns may have the same name.
 - A quoted cell may have several lines, unless its commas line up with the columns as if two stray quotes had run rows together. That's a mistake, except where every comma is followed by a space, as in a sentence.
 - A limit has at most two decimals. A percentage on the screen is rounded up to two.
 - Moving a sale's start keeps its length. Its dates carry over to the next customer, and may be in the past.

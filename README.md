@@ -50,11 +50,20 @@ Put three UTF-8 CSV files in a folder, like those in sample/. The program only r
 | | limit | The most of the holder's copies that another buyer may share, as a percentage such as 12.5. Blank with `none` |
 
 ## What's proved
-For any records once they're loaded, and any sale:
+**The answers,** for any records once they're loaded, and any sale:
 - A feature is available exactly when the sale would break no contract on any of its days, including contracts that start later. Selling a paper what it has already bought counts as breaking one. The catalog lists every feature once.
 - The contracts found to be in the way are exactly those that the sale would break, and a feature that isn't available has at least one.
 - Another paper's Sunday-only promise neither blocks nor delays a weekday sale.
-- Rivalry is decided from whole copies, with no rounding. The counties add up to the shared copies, and the rounded percentage is over the limit exactly when the true one is.
-- The day that a feature comes free is the first on which the whole sale could start. It's soon free exactly when that's 1 to 90 days after the chosen start.
+- Rivalry is decided from whole copies, with no rounding. The rounded percentage is over the limit exactly when the true one is.
+- The day that a feature comes free is the first on which the whole sale could start. It's soon free exactly when that's 1 to 90 days after the chosen start. A day that's written as a date reads back as the same day.
 
-Reading the files and reporting their mistakes, converting dates, the keys, reloading, and turning those answers into words on the screen are only tested. The rules are also tested against a day-by-day model, and the built program is run on 150,000 contracts. That nothing overflows or goes out of range is checked at run time.
+**An opened feature's page** has a section for every contract in the way, and for no other. A section gives a reason for just the editions in the way. For a rival, it lists every county where both papers sell, with the copies on record, and those add up to the shared copies. The proof stops at the page's lines. The wording of its headings and sentences, with the dates and figures in them, is only tested.
+
+**Loading loses no row.** If the three files load, there are as many features, counties' figures and contracts as there are rows with anything in them. That proof only counts. That each record holds what its row says, that good files are accepted, and that a mistake is reported with its line are only tested. So is noticing stray quotes that run two rows into one.
+
+**Nothing is out of date.** After any keys and reloads, the catalog is the one for the records last loaded and the sale's current dates, and an open page is the one for the selected feature. The customer's figures are from those records, and it has copies in every edition of the sale. That each key makes the change that it names, and that a reload keeps the same customer, are only tested.
+
+## What's only tested or checked
+Drawing and scrolling the screens, the catalog's order and its Why column, reading the folder and the command line, and today's date are only tested. The answers are also tested against a day-by-day model, generated records are written out and read back, and the built program is run on 150,000 contracts.
+
+The proofs are about calls that finish. That nothing overflows or goes out of range is checked at run time.
