@@ -87,13 +87,14 @@ pub fn Sheet.next(edit self) -> Bool {
 // Returns a cell of the current row, with single spaces between its words and none around them.
 pub fn Sheet.cell(self, column: Str) -> Text {
   cell = @reader.get(column) else panic("the column wasn't passed to Sheet.open")
-  unicode.words(visible(cell)).join(" ")
+  if cell.is_ascii() { single_spaced(cell) } else { single_spaced(visible(cell)) }
 }
+
+fn single_spaced(text: Str) -> Text { unicode.words(text).join(" ") }
 
 // Pasted text can bring zero-width spaces and the like. If they stayed, one county could count as
 // two that look the same.
 fn visible(text: Str) -> Text {
-  if text.is_ascii() { return text }
   unicode.split_where(text, char => unicode.is_default_ignorable(char)).join("")
 }
 
