@@ -324,3 +324,18 @@ test "a note can still have several lines, and commas" {
   loaded = noted_contracts("1,Strip,Star,both,2027-01-01,,both,5,\"{note}\"")
   expect loaded.features[0].contracts.size == 1
 }
+
+test "a note that has lost a quote can't hide a contract, whatever its commas and spaces" {
+  terms = "Strip,Star,both,2027-01-01,,both,5"
+  rows = each(
+    "1,{terms},\"renewed, see Ann\n2,{terms},runs at 6\"",
+    "1,{terms},\"\n2,{terms},renewed, see Ann\"",
+    "1,{terms},\"\n2, {terms.replace(",", ", ")}, \"",
+  )
+  expect noted_contracts(rows) fails sheet.Mistake { line: 2, message: stray_quote, .. }
+}
+
+test "a note with thousands in it isn't taken for a row" {
+  features = "feature,kind,note\nStrip,comic,\"Sold\n1,000 in 2020 and 2,000 in 2021\""
+  expect read_features(features).size == 1
+}
