@@ -339,3 +339,64 @@ test "a note with thousands in it isn't taken for a row" {
   features = "feature,kind,note\nStrip,comic,\"Sold\n1,000 in 2020 and 2,000 in 2021\""
   expect read_features(features).size == 1
 }
+
+// The tests below add a column of notes to one of these files, at any place among its columns.
+const good_files: [[Str; 4]] = [
+  ["feature,kind", "Strip,comic", "Advice,Column", "1984,comic"],
+  ["paper,county,weekday,sunday", "Star,Lake,10,20", "Star,39085,5,0", "Bugle,Lake,0,7"],
+  [
+    "contract,feature,paper,editions,starts,ends,exclusive,limit",
+    "1,Strip,Star,both,2027-01-01,,both,5",
+    "2,Strip,Star,weekday,2020-01-01,2030-01-01,none,",
+    "C-3,Strip,Star,Sunday,2028-01-01,,sunday,12.5%",
+  ],
+]
+
+const notes: [Str] = [
+  "",
+  "runs at 6",
+  "renewed, see Ann",
+  "Signed\nby Ann, Bob, and Cy",
+  "Sold\n1,000 in 2020 and 2,000 in 2021",
+  "Ask Ann, Bob, Cy, Di, Ed, Flo, Gus, Hal, or Ike,\nor Jo, Kit, Lu, Mo, Ned, Oz, Pat, Quin, or Ro",
+]
+
+fn noted_rows(file: OneOfThree, note_column: Size) -> List<List<Text>> {
+  List.filled_by(4, row => {
+    var cells = good_files[file][row].split(',').map(cell => "{cell}")
+    cells.insert(note_column, if row == 0 { "note" } else { "" })
+    cells
+  })
+}
+
+fn load_with(file: OneOfThree, text: Str) -> Syndicate {
+  var texts = good_files.map(lines => lines.join("\n"))
+  texts[file] = text
+  parse(texts[0], texts[1], texts[2])
+}
+
+test "quotes that open in one row and close in a later one are always pointed out" {
+  file = each(0..3)
+  width = good_files[file][0].count(",") + 2
+  (note_column, quote_column) = (each(0..width), each(0..width))
+  (first, last) = each((0, 1), (1, 2), (1, 3))
+  var rows = noted_rows(file, note_column)
+  if quote_column == note_column {
+    rows[each(first, last)][note_column].add(notes[each(0..notes.size)])
+  }
+
+  rows[first][quote_column].insert(0, "\"")
+  rows[last][quote_column].add("\"")
+  comma = each(",", ", ")
+  text = rows.map(cells => cells.join(comma).replace(", \"", ",\"")).join(each("\n", "\r\n"))
+  expect load_with(file, text) fails sheet.Mistake { .. }
+}
+
+test "a quoted note changes nothing, whatever its column" {
+  file = each(0..3)
+  note_column = each(0..good_files[file][0].count(",") + 2)
+  var rows = noted_rows(file, note_column)
+  rows[1][note_column] = "\"{notes[each(0..notes.size)]}\""
+  expect load_with(file, rows.map(cells => cells.join(",")).join("\n"))
+    == load_with(file, good_files[file].join("\n"))
+}
