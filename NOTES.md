@@ -25,7 +25,7 @@
 - The same circulation figures are used for every date.
 - Names are matched without regard to case, extra spaces or invisible characters such as a zero-width space. Columns may be in any order, and other columns and empty rows are ignored.
 - A row needs as many cells as the header, unless its line is completely empty. No two columns may have the same name.
-- A quoted cell may have several lines, unless its commas line up with the columns as if two stray quotes had run rows together. That's a mistake, except where every comma is followed by a space, as in a sentence.
+- A quoted cell may have several lines, unless it looks as if two stray quotes had run rows together. That's when it has a whole row's commas, and either one runs straight into a letter, or a line has a kind, a number of weekday copies or a start date just where that file's rows do.
 - A limit has at most two decimals. A percentage on the screen is rounded up to two.
 - Moving a sale's start keeps its length. Its dates carry over to the next customer, and may be in the past.
 - At the start, the first mistake in the files ends the program with exit code 1. On a reload, the mistake is shown and the earlier records stay in use.

@@ -6,7 +6,7 @@ import ./contracts { Contract, Promise }
 import ./overlap { Hundredths, Percent }
 import ./papers { Copies, Edition, Editions, Paper }
 import ./periods { Day, Period }
-import ./sheet { Sheet }
+import ./sheet { Landmark, Sheet }
 
 // The keys are the `unicode.name_key` of each name.
 type PaperIndex = Map<Text, Frozen<Paper>>
@@ -52,12 +52,17 @@ fn in_key_order<T: Copy + Owned>(index: Map<Text, T>) -> List<T> {
   index.entry_list().sorted_by(entry => entry.key[..]).map(entry => entry.value)
 }
 
+fn is_kind(cell: Str) -> Bool { Kind.from_name(cell.lower_ascii()) is not none }
+fn is_number(cell: Str) -> Bool { cell.to_int() is not none }
+fn is_day(cell: Str) -> Bool { periods.parse_day(cell) is not none }
+
 fn read_features(text: Str) -> FeatureIndex {
   claim if succeeds {
     result.size == sheet.filled_rows(text) and contract_count(result.values()) == 0
   }
 
-  var row = Sheet.open("features.csv", text, ["feature", "kind"]), index = FeatureIndex()
+  landmark = Landmark { column: "kind", accepts: is_kind }
+  var row = Sheet.open("features.csv", text, ["feature", "kind"], landmark), index = FeatureIndex()
   while row.next() {
     name = row.required("feature")
     kind = Kind.from_name(row.cell("kind").lower_ascii())
@@ -73,7 +78,8 @@ fn read_features(text: Str) -> FeatureIndex {
 fn read_circulation(text: Str) -> PaperIndex {
   claim if succeeds { figure_count(result.values()) == 2 * sheet.filled_rows(text) }
 
-  var row = Sheet.open("circulation.csv", text, ["paper", "county", "weekday", "sunday"])
+  landmark = Landmark { column: "weekday", accepts: is_number }
+  var row = Sheet.open("circulation.csv", text, ["paper", "county", "weekday", "sunday"], landmark)
   var index = PaperIndex(), county_spellings = Map<Text, Text>()
   while row.next() {
     invariant figure_count(index.values()) + 2 * row.rows_left() == 2 * sheet.filled_rows(text)
@@ -117,7 +123,8 @@ fn add_contracts(text: Str, holders: PaperIndex, edit features: FeatureIndex) {
   }
 
   columns = ["contract", "feature", "paper", "editions", "starts", "ends", "exclusive", "limit"]
-  var row = Sheet.open("contracts.csv", text, columns)
+  var row =
+    Sheet.open("contracts.csv", text, columns, Landmark { column: "starts", accepts: is_day })
   while row.next() {
     invariant contract_count(features.values()) + row.rows_left()
       == contract_count((old features).values()) + sheet.filled_rows(text)

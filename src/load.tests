@@ -335,6 +335,14 @@ test "a note that has lost a quote can't hide a contract, whatever its commas an
   expect noted_contracts(rows) fails sheet.Mistake { line: 2, message: stray_quote, .. }
 }
 
+test "a hidden row is pointed out though it has a mistake of its own" {
+  expect read_features("feature,kind,note\nStrip,comic,\"\nAdvice,colunm,\"") fails sheet.Mistake {
+    line: 2,
+    message: stray_quote,
+    ..,
+  }
+}
+
 test "a note with thousands in it isn't taken for a row" {
   features = "feature,kind,note\nStrip,comic,\"Sold\n1,000 in 2020 and 2,000 in 2021\""
   expect read_features(features).size == 1

@@ -9,7 +9,10 @@ pub Mistake is Shown {
   fn text(self) -> Text { "{@file}, line {@line}: {@message}" }
 }
 
-pub type Sheet { file: Str, reader: csv.Reader }
+// A column that every row fills in, with a kind of value that tells a row from a note.
+pub data Landmark { column: Text, accepts: fn(Str) -> Bool }
+
+pub type Sheet { file: Str, reader: csv.Reader, landmark: Landmark }
   claim not @reader.is_exact() and @reader.separator_byte() == ','
 
 spec fn is_filled(row: [List<u8>]) -> Bool {
@@ -30,21 +33,22 @@ pub spec fn filled_rows(text: Str) -> Int {
 pub spec fn Sheet.rows_left(self) -> Int { count_filled(csv.table_of(@reader.remaining(), ',')) }
 
 // The header has to have all of `columns`, in any order. Other columns are ignored.
-pub fn Sheet.open(file: Str, text: Str, columns: [Str]) -> Sheet {
+pub fn Sheet.open(file: Str, text: Str, columns: [Str], take landmark: Landmark) -> Sheet {
   claim if succeeds { result.rows_left() == filled_rows(text) }
 
   var reader = csv.named_reader(text, ',') catch e { fail invalid_csv(file, e) }
   spec header = reader.names
   reader.rename_columns(name => name.trim().lower_ascii()) catch e { fail invalid_csv(file, e) }
   proof csv.table_splits_at_first_record(header, csv.without_bom(text, true), ',')
-  if hides_a_row(reader.names) { fail Mistake { file, line: 1, message: stray_quote } }
   for column in columns {
     if not reader.names.any(name => name == column) {
       fail Mistake { file, line: 1, message: "there's no column called \"{column}\"" }
     }
   }
 
-  Sheet { file, reader }
+  sheet = Sheet { file, reader, landmark }
+  if sheet.hides_a_row(sheet.reader.names) { fail Mistake { file, line: 1, message: stray_quote } }
+  sheet
 }
 
 fn invalid_csv(file: Str, error: csv.ParseError) -> Mistake {
@@ -54,17 +58,27 @@ fn invalid_csv(file: Str, error: csv.ParseError) -> Mistake {
 const stray_quote = "a quote here runs on into the next row. Remove it, or join the cell's lines"
 
 // Stray quotes in one column of two rows make valid CSV, in which one cell holds the end of the
-// first row and the start of the second. A note's commas are followed by spaces, so it's let by.
-fn hides_a_row(cells: [Text]) -> Bool {
+// first row and the start of the second. So that cell has at least a whole row's commas.
+fn Sheet.hides_a_row(self, cells: [Text]) -> Bool {
   for column, cell in cells {
-    (first_line, some(rest)) = cell.cut('\n') else continue
-    last_line = rest.cut_last('\n').1 else rest
-    fits_columns =
-      first_line.count(",") == cells.size - 1 - column and last_line.count(",") == column
-    if fits_columns and cell.count(",") > cell.count(", ") { return true }
+    if cell.has('\n') and cell.count(",") >= cells.size - 1 {
+      if cell.lines().any(line => @reads_as_cells(line, column)) { return true }
+    }
   }
 
   false
+}
+
+// Whether a line of a cell in `column` is part of a row. In a note, a comma never runs straight
+// into a letter, and the landmark's place has some other text.
+fn Sheet.reads_as_cells(self, line: Str, column: Size) -> Bool {
+  pieces = line.split(',').list()
+  place = @reader.names.find(@landmark.column) else panic("the landmark is one of the columns")
+
+  // The cell's own text may have commas, so count from the end that's away from it.
+  at = if place < column { place } else { pieces.size - (@reader.names.size - place) }
+  if pieces.get(at) is some(piece) and @landmark.accepts(tidy(piece)) { return true }
+  pieces[1..].any(piece => piece.char_list().first() is some(char) and unicode.is_letter(char))
 }
 
 // Moves to the next row that has anything in it, or returns false at the end of the file.
@@ -79,14 +93,17 @@ pub fn Sheet.next(edit self) -> Bool {
 
     has_row = @reader.next() catch e { fail invalid_csv(@file, e) }
     if not has_row { return false }
-    if hides_a_row(@reader.row) { fail @mistake(stray_quote) }
+    if @hides_a_row(@reader.row) { fail @mistake(stray_quote) }
     if @reader.row.any(cell => not cell.is_blank()) { return true }
   }
 }
 
 // Returns a cell of the current row, with single spaces between its words and none around them.
 pub fn Sheet.cell(self, column: Str) -> Text {
-  cell = @reader.get(column) else panic("the column wasn't passed to Sheet.open")
+  tidy(@reader.get(column) else panic("the column wasn't passed to Sheet.open"))
+}
+
+fn tidy(cell: Str) -> Text {
   if cell.is_ascii() { single_spaced(cell) } else { single_spaced(visible(cell)) }
 }
 
