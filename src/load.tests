@@ -408,3 +408,18 @@ test "a quoted note changes nothing, whatever its column" {
   expect load_with(file, rows.map(cells => cells.join(",")).join("\n"))
     == load_with(file, good_files[file].join("\n"))
 }
+
+test "a control character doesn't make a different county, and so hide an overlap" {
+  found = papers_in("{circulation_header}Bugle,Lake,5,0\nStar,Lake\x1f,10,0")
+  expect overlap.shared_copies(found[1].weekday, found[0].weekday) == 5
+}
+
+test "an autocorrected apostrophe doesn't make a different county" {
+  found = papers_in("{circulation_header}Bugle,O'Brien,5,0\nStar,O’Brien,10,0")
+  expect overlap.shared_copies(found[1].weekday, found[0].weekday) == 5
+}
+
+test "a no-break space doesn't let a column be given twice" {
+  expect circulation_mistake("paper,county,weekday,sunday,sunday\u{a0}\nStar,Lake,1,2,3")
+    == "circulation.csv, line 1: two columns have the same name"
+}

@@ -290,6 +290,10 @@ test "a paper or a feature can be found by part of its name" {
   expect screen_after("/quux\r").contains(`No name here has "quux" in it.`)
 }
 
+test "a pasted name is found though it has an invisible character" {
+  expect selection_after("/Tide\u{200b}water\r") == "Tidewater Times"
+}
+
 fn reloaded_visit(circulation: Str) -> App {
   var app = app_with_only("Star,Lake,1,1")
   app.pick_customer()
