@@ -1,4 +1,5 @@
 import ./overlap
+import ./samples
 
 const circulation_header = "paper,county,weekday,sunday\n"
 
@@ -422,4 +423,29 @@ test "an autocorrected apostrophe doesn't make a different county" {
 test "a no-break space doesn't let a column be given twice" {
   expect circulation_mistake("paper,county,weekday,sunday,sunday\u{a0}\nStar,Lake,1,2,3")
     == "circulation.csv, line 1: two columns have the same name"
+}
+
+test "a county, a paper or a feature is the same one however its name is typed" {
+  name = samples.tricky_name
+  other = each(samples.retyped(name))
+  loaded = parse(
+    "feature,kind\n{name},comic",
+    "{circulation_header}Bugle,{name},5,0\n{name},{other},10,0\n{other},Pine,1,0",
+    "{good_files[2][0]}\n1,{other},{other},weekday,2027-01-01,,weekday,5",
+  )
+  holder = loaded.features[0].contracts[0].holder
+  expect loaded.papers.size == 2 and holder.weekday.total == 11
+  expect overlap.shared_copies(holder.weekday, loaded.papers[0].weekday) == 5
+}
+
+test "a column is the same one however its heading is typed" {
+  heading = each(samples.retyped("sunday"))
+  expect papers_in("paper,county,weekday,{heading}\nStar,Lake,1,2")[0].sunday.total == 2
+  expect circulation_mistake("paper,county,weekday,sunday,{heading}\nStar,Lake,1,2,3")
+    == "circulation.csv, line 1: two columns have the same name"
+}
+
+test "names that read differently stay apart" {
+  other = each("St. Mary's Post-Pinon", "St. Marys Post-Piñon", "St. Mary's PostPiñon")
+  expect papers_in("{circulation_header}{samples.tricky_name},A,1,1\n{other},A,1,1").size == 2
 }

@@ -44,3 +44,22 @@ pub fn syndicate() -> Syndicate {
     sample_text("contracts.csv"),
   )
 }
+
+// A spreadsheet shows none of these: control characters, a soft hyphen, zero-width characters,
+// marks of direction, and what's left of a pasted picture.
+const unseen = "\x00\x01\x1a\x1f\x7f\u{9d}\u{ad}\u{200b}\u{200e}\u{2060}\u{fe0f}\u{feff}\u{fffc}"
+
+// Other ways in which a name may come to be typed or pasted, that a person takes for the same name.
+pub fn retyped(name: Str) -> List<Text> {
+  var ways: List<Text> = [name.upper_ascii(), "\u{a0}{name.replace(" ", " \u{a0}")} "]
+  ways.push(name.replace("ñ", "n\u{303}"))
+  for char in unseen.chars {
+    ways.extend(["{name}{char}", "{name[..1]}{char}{name[1..]}"])
+  }
+
+  for char in "‘’ʻʼ".chars { ways.push(name.replace("'", "{char}")) }
+  for char in "\u{2010}\u{2011}\u{2013}\u{2014}".chars { ways.push(name.replace("-", "{char}")) }
+  ways
+}
+
+pub const tricky_name = "St. Mary's Post-Piñon"

@@ -1,4 +1,5 @@
 // These tests type into the whole interface, with the records in sample/.
+import ./app { Prompt }
 import ./load
 import ./periods
 import ./samples
@@ -329,6 +330,20 @@ fn opened_after_reloading(take syndicate: load.Syndicate) -> (Text, Text)? {
 
 test "reloading keeps the place though a name's case was corrected" {
   expect opened_after_reloading(two_features("Star", "Strip")) is some(("Star", "Strip"))
+}
+
+test "a search and a reload know a name however it's typed" {
+  name = samples.tricky_name
+  other = each(samples.retyped(name))
+  var app = app_with(two_features(name, name))
+  for _ in ["paper", "feature"] {
+    app.prompt = Prompt { question: :name_part, typed: other }
+    app.submit()
+    if app.visit is none { app.pick_customer() }
+  }
+
+  app.reload(two_features(other, other))
+  expect app.paper_row == 1 and app.visit?.row == 1
 }
 
 test "reloading closes a feature that's gone" {
