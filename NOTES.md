@@ -23,7 +23,7 @@
 - A contract is refused if its feature or paper isn't listed, or if it has a promise in an edition where its holder has no copies. That applies to expired contracts too.
 - A contract's reference may be on several rows, as for several features or a different limit on Sundays. Every row is honored.
 - The same circulation figures are used for every date.
-- Names are matched without regard to case, extra spaces or invisible characters such as a zero-width space. Columns may be in any order, and other columns and empty rows are ignored.
+- Names, headings and searches are matched without regard to case, extra spaces, invisible characters such as a zero-width space, or the style of an apostrophe or a hyphen. Columns may be in any order, and other columns and empty rows are ignored.
 - A row needs as many cells as the header, unless its line is completely empty. No two columns may have the same name.
 - A quoted cell may have several lines, unless it looks as if two stray quotes had run rows together. That's when it has a whole row's commas, and either one runs straight into a letter, or a line has a kind, a number of weekday copies or a start date just where that file's rows do.
 - A limit has at most two decimals. A percentage on the screen is rounded up to two.

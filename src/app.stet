@@ -1,9 +1,9 @@
 // What the salesperson has chosen so far. This module knows nothing about drawing or keys.
-import unicode
 import ./catalog { Catalog, Status }
 import ./contracts { Sale }
 import ./explanation { Line }
 import ./load { Syndicate }
+import ./names
 import ./papers { Editions }
 import ./periods { Day, DayCount, Term }
 
@@ -124,7 +124,7 @@ fn Visit.revise(edit self, syndicate: Syndicate, sale: Sale) {
   }
 }
 
-fn is_same_name(a: Str, b: Str) -> Bool { unicode.name_key(a) == unicode.name_key(b) }
+fn is_same_name(a: Str, b: Str) -> Bool { names.key(a) == names.key(b) }
 
 fn App.change_sale(edit self, editions: Editions, start: Day, term: Term) {
   proved require if @visit is some(visit) { visit.catalog.sale.customer.prints(editions) }
@@ -231,11 +231,11 @@ pub fn App.find_next(edit self) {
   if @visit is none { @paper_row = row } else { @select_feature(row) }
 }
 
-fn next_match(names: [Text], wanted: Str, row: Size) -> Size? {
-  key = unicode.name_key(unicode.words(wanted).join(" "))
-  for step in 1..=names.size {
-    next = (row + step) % names.size
-    if unicode.name_key(names[next]).contains(key) { return next }
+fn next_match(listed: [Text], wanted: Str, row: Size) -> Size? {
+  key = names.key(wanted)
+  for step in 1..=listed.size {
+    next = (row + step) % listed.size
+    if names.key(listed[next]).contains(key) { return next }
   }
 
   none

@@ -1,14 +1,14 @@
 // Reads the syndicate's records from a folder of CSV files.
 import io
-import unicode
 import ./catalog { Feature, Kind }
 import ./contracts { Contract, Promise }
+import ./names
 import ./overlap { Hundredths, Percent }
 import ./papers { Copies, Edition, Editions, Paper }
 import ./periods { Day, Period }
 import ./sheet { Landmark, Sheet }
 
-// The keys are the `unicode.name_key` of each name.
+// The keys are the `names.key` of each name.
 type PaperIndex = Map<Text, Frozen<Paper>>
 type FeatureIndex = Map<Text, Frozen<Feature>>
 
@@ -67,7 +67,7 @@ fn read_features(text: Str) -> FeatureIndex {
     name = row.required("feature")
     kind = Kind.from_name(row.cell("kind").lower_ascii())
       else fail row.wrong_cell("kind", "comic or column")
-    key = unicode.name_key(name)
+    key = names.key(name)
     if index.has(key) { fail row.mistake("{name} is listed twice") }
     index[key] = Frozen.of(Feature { name, kind, contracts: [] })
   }
@@ -90,8 +90,8 @@ fn read_circulation(text: Str) -> PaperIndex {
     sunday = read_copies(row, "sunday")
 
     // Every paper gets a county's first spelling, so that "LAKE" overlaps "Lake".
-    county = county_spellings.get_or_insert(unicode.name_key(spelling), spelling)
-    edit entry = index.get_or_insert_by(unicode.name_key(name), () => Frozen.of(Paper.new(name)))
+    county = county_spellings.get_or_insert(names.key(spelling), spelling)
+    edit entry = index.get_or_insert_by(names.key(name), () => Frozen.of(Paper.new(name)))
     entry.edit_value(paper => {
       paper.weekday.add(county, weekday)
       paper.sunday.add(county, sunday)
@@ -130,8 +130,7 @@ fn add_contracts(text: Str, holders: PaperIndex, edit features: FeatureIndex) {
       == contract_count((old features).values()) + sheet.filled_rows(text)
 
     name = row.required("feature")
-    edit entry =
-      features.get(unicode.name_key(name)) else fail row.mistake("{name} isn't in features.csv")
+    edit entry = features.get(names.key(name)) else fail row.mistake("{name} isn't in features.csv")
     contract = read_contract(row, holders)
     entry.edit_value(feature => feature.contracts.push(contract))
   }
@@ -140,8 +139,7 @@ fn add_contracts(text: Str, holders: PaperIndex, edit features: FeatureIndex) {
 fn read_contract(row: Sheet, holders: PaperIndex) -> Contract {
   id = row.required("contract")
   name = row.required("paper")
-  holder =
-    holders.get(unicode.name_key(name)) else fail row.mistake("{name} isn't in circulation.csv")
+  holder = holders.get(names.key(name)) else fail row.mistake("{name} isn't in circulation.csv")
   editions = Editions.from_name(row.cell("editions").lower_ascii())
     else fail row.wrong_cell("editions", "weekday, sunday or both")
   Contract { id, holder, editions, period: read_period(row), promise: read_promise(row, holder) }

@@ -1,6 +1,7 @@
 // Reads the rows of a CSV file that someone keeps in a spreadsheet.
 import csv
 import unicode
+import ./names
 
 // A mistake in a file, worded for the person who has to correct it.
 pub data Mistake { file: Text, line: Int, message: Text }
@@ -37,8 +38,8 @@ pub fn Sheet.open(file: Str, text: Str, columns: [Str], take landmark: Landmark)
   claim if succeeds { result.rows_left() == filled_rows(text) }
 
   var reader = csv.named_reader(text, ',') catch e { fail invalid_csv(file, e) }
-  spec header = reader.names
-  reader.rename_columns(name => name.trim().lower_ascii()) catch e { fail invalid_csv(file, e) }
+  header = reader.names
+  reader.rename_columns(name => names.key(name)) catch e { fail invalid_csv(file, e) }
   proof csv.table_splits_at_first_record(header, csv.without_bom(text, true), ',')
   for column in columns {
     if not reader.names.any(name => name == column) {
@@ -47,7 +48,7 @@ pub fn Sheet.open(file: Str, text: Str, columns: [Str], take landmark: Landmark)
   }
 
   sheet = Sheet { file, reader, landmark }
-  if sheet.hides_a_row(sheet.reader.names) { fail Mistake { file, line: 1, message: stray_quote } }
+  if sheet.hides_a_row(header) { fail Mistake { file, line: 1, message: stray_quote } }
   sheet
 }
 
@@ -77,7 +78,7 @@ fn Sheet.reads_as_cells(self, line: Str, column: Size) -> Bool {
 
   // The cell's own text may have commas, so count from the end that's away from it.
   at = if place < column { place } else { pieces.size - (@reader.names.size - place) }
-  if pieces.get(at) is some(piece) and @landmark.accepts(tidy(piece)) { return true }
+  if pieces.get(at) is some(piece) and @landmark.accepts(names.tidy(piece)) { return true }
   pieces[1..].any(piece => piece.char_list().first() is some(char) and unicode.is_letter(char))
 }
 
@@ -98,21 +99,9 @@ pub fn Sheet.next(edit self) -> Bool {
   }
 }
 
-// Returns a cell of the current row, with single spaces between its words and none around them.
+// Returns a cell of the current row, tidied.
 pub fn Sheet.cell(self, column: Str) -> Text {
-  tidy(@reader.get(column) else panic("the column wasn't passed to Sheet.open"))
-}
-
-fn tidy(cell: Str) -> Text {
-  if cell.is_ascii() { single_spaced(cell) } else { single_spaced(visible(cell)) }
-}
-
-fn single_spaced(text: Str) -> Text { unicode.words(text).join(" ") }
-
-// Pasted text can bring zero-width spaces and the like. If they stayed, one county could count as
-// two that look the same.
-fn visible(text: Str) -> Text {
-  unicode.split_where(text, char => unicode.is_default_ignorable(char)).join("")
+  names.tidy(@reader.get(column) else panic("the column wasn't passed to Sheet.open"))
 }
 
 pub fn Sheet.required(self, column: Str) -> Text {
