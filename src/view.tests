@@ -167,6 +167,25 @@ test "scrolling the first screen reaches every county of a paper" {
   for number in 10..40 { expect seen.contains("County {number} 2,000,000 0\n") }
 }
 
+// The Star holds the only feature, and sells in the same one county as the Bugle.
+fn app_sharing(county: Str) -> App {
+  app_with(
+    load.parse(
+      "feature,kind\nStrip,comic",
+      "paper,county,weekday,sunday\nBugle,\"{county}\",5,0\nStar,\"{county}\",7,0",
+      """
+        contract,feature,paper,editions,starts,ends,exclusive,limit
+        1,Strip,Star,weekday,2020-01-01,,weekday,5
+        """,
+    )
+  )
+}
+
+test "a county in the way is shown with its state" {
+  screen = frame_after("\r\r", app_sharing("Washington County, Mississippi")).text()
+  expect screen.contains("Mississippi")
+}
+
 test "the last of many papers can be picked" {
   app = app_with_only(List.filled_by(90, n => "Paper {n + 10},Lake,1,1").join("\n"))
   expect frame_after("\x1b[F\r", app).text().contains("Selling to Paper 99")
