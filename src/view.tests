@@ -186,6 +186,17 @@ test "a county in the way is shown with its state" {
   expect screen.contains("Mississippi")
 }
 
+test "every word of a county's name can be read, on both screens that list counties" {
+  words = List.filled_by(each(1..=12), n => "Word{n + 10}")
+  var app = app_sharing(words.join(" ")), session = ui.Session.new((each(80, 100, 200), 24))
+  _ = render(edit session, edit app)
+  (keys, figures) = each(("", "5 0"), ("\r\r", "7 5 5"))
+  session.send_keys(keys, uses_alt: false)
+  screen = tidy(render(edit session, edit app).text())
+  expect words.all(word => screen.contains(word))
+  expect screen.lines().any(line => line.contains(words[0]) and line.ends_with(" {figures}"))
+}
+
 test "the last of many papers can be picked" {
   app = app_with_only(List.filled_by(90, n => "Paper {n + 10},Lake,1,1").join("\n"))
   expect frame_after("\x1b[F\r", app).text().contains("Selling to Paper 99")
