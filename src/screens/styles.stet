@@ -15,7 +15,7 @@ pub table of_status(status: Status) -> Style {
 
 pub fn figures_row(title: Str, cells: [Text], style: Style) {
   ui.row(() => {
-    ui.label(title, style: style, width: :fill)
+    ui.text(title, style: style, width: :fill)  // This wraps, since a county may end in its state.
     for cell in cells {
       ui.label(cell, style: style, align: :right, width: :fixed(11))
     }
