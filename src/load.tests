@@ -449,3 +449,13 @@ test "names that read differently stay apart" {
   other = each("St. Mary's Post-Pinon", "St. Marys Post-Piñon", "St. Mary's PostPiñon")
   expect papers_in("{circulation_header}{samples.tricky_name},A,1,1\n{other},A,1,1").size == 2
 }
+
+test "a mistake in a header is reported with its line, though blank lines come first" {
+  header = each(
+    "paper,county,weekday",
+    "paper,county,weekday,sunday,sunday",
+    "paper,county,weekday,sunday,Sunday",
+    "paper,county,weekday,sunday,\"note\nStar,Lake,1,1,old\"",
+  )
+  expect circulation_mistake("\n\n{header}\n").starts_with("circulation.csv, line 3: ")
+}
