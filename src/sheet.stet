@@ -43,12 +43,12 @@ pub fn Sheet.open(file: Str, text: Str, columns: [Str], take landmark: Landmark)
   proof csv.table_splits_at_first_record(header, csv.without_bom(text, true), ',')
   for column in columns {
     if not reader.names.any(name => name == column) {
-      fail Mistake { file, line: 1, message: "there's no column called \"{column}\"" }
+      fail Mistake { file, line: reader.line, message: "there's no column called \"{column}\"" }
     }
   }
 
   sheet = Sheet { file, reader, landmark }
-  if sheet.hides_a_row(header) { fail Mistake { file, line: 1, message: stray_quote } }
+  if sheet.hides_a_row(header) { fail sheet.mistake(stray_quote) }
   sheet
 }
 
