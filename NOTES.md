@@ -7,7 +7,12 @@
 4. **How long does a sale last?** It has no end unless the salesperson picks a term, so at first every later contract counts, however far off.
 5. **Is Saturday a weekday?** It's taken to be. There are two editions, weekday and Sunday.
 6. **Does the new sale carry a promise of its own?** It's taken not to. "Available" doesn't mean that the customer could have the feature exclusively.
-7. **Is there an official list of counties?** None is assumed, so "Lake" and "Lake County" are two counties, and spelling one both ways understates an overlap. A list would let the program catch that.
+7. **Is there an official list of counties?** None is assumed, so "Lake" and "Lake County" are two counties, as are "St. Louis" and "St Louis", or "Doña Ana" and "Dona Ana". Spelling one both ways hides an overlap. A "Total" row counts as a county too, which halves the holder's shared percentage. Either can get a feature offered to a rival, without a warning. A list would let the program catch both.
+8. **Can two papers have the same name?** It's taken that they can't. Two called "Daily News" in different counties become one paper with the copies of both, so a rival to either may be missed. A column for a paper's city or number would keep them apart.
+9. **Should a file say where it ends?** One that was cut short between rows, or inside its last number, loads as if it were whole, so promises or copies can be missing. Requiring a last line such as END would catch that, but every file would need one.
+10. **After a reload fails, should the warning stay?** It goes at the next key, and the earlier records then say "Available" though the files may have a new contract against the sale. It could stay until a reload succeeds.
+11. **Should a typed last day stay put when the start moves?** The sale keeps its length, so typing the last day and then an earlier first day ends the sale earlier too. The screen shows the new dates, but a contract near the end may no longer count.
+12. **Are notes of several lines needed?** They're allowed, so telling one from rows that stray quotes ran together is a guess (see below). It can refuse a rare note, and can miss a hidden row that has a mistake of its own. Refusing every cell of several lines would be certain.
 
 ## Rules that must always hold
 1. I'm never offered a feature if selling it would break a contract on any day of the sale, even a contract that starts later.
@@ -28,4 +33,5 @@
 - A quoted cell may have several lines, unless it looks as if two stray quotes had run rows together. That's when it has a whole row's commas, and either one runs straight into a letter, or a line has a kind, a number of weekday copies or a start date just where that file's rows do.
 - A limit has at most two decimals. A percentage on the screen is rounded up to two.
 - Moving a sale's start keeps its length. Its dates carry over to the next customer, and may be in the past.
+- The folder may be a link, but a file in it that links to somewhere outside it is refused.
 - At the start, the first mistake in the files ends the program with exit code 1. On a reload, the mistake is shown and the earlier records stay in use.

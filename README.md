@@ -41,7 +41,7 @@ Put three UTF-8 CSV files in a folder, like those in sample/. The program only r
 | File | Column | What it holds |
 |-|-|-|
 | features.csv | feature, kind | A name, and `comic` or `column` |
-| circulation.csv | paper, county | One row for each county where a paper sells. Spell a county the same way for every paper, and add the state if two share a name |
+| circulation.csv | paper, county | One row for each county where a paper sells, and no rows of totals. Spell each name the same way every time. If two counties or two papers share a name, add the state or the city |
 | | weekday, sunday | Whole copies sold, or 0 |
 | contracts.csv | contract, feature, paper | Your reference, what was sold, and who holds it |
 | | editions | Where the holder carries it: `weekday`, `sunday` or `both` |
@@ -59,9 +59,9 @@ Put three UTF-8 CSV files in a folder, like those in sample/. The program only r
 
 **An opened feature's page** has a section for every contract in the way, and for no other. A section gives a reason for just the editions in the way. For a rival, it lists every county where both papers sell, with the copies on record, and those add up to the shared copies. The proof stops at the page's lines. The wording of its headings and sentences, with the dates and figures in them, is only tested.
 
-**Loading loses no row.** If the three files load, there are as many features, counties' figures and contracts as there are rows with anything in them. That proof only counts. That each record holds what its row says, that good files are accepted, and that a mistake is reported with its line are only tested. So is noticing stray quotes that run two rows into one.
+**Loading loses no row.** If the three files load, there are as many features, counties' figures and contracts as there are rows with anything in them. That proof only counts. That each record holds what its row says, that good files are accepted, and that a mistake is reported with its line are only tested. So is deciding which names are the same paper, feature or county, which every answer depends on. Two rows that stray quotes run together count as one in the proof, and noticing them is a tested guess.
 
-**Nothing is out of date.** After any keys and reloads, the catalog is the one for the records last loaded and the sale's current dates, and an open page is the one for the selected feature. The customer's figures are from those records, and it has copies in every edition of the sale. That each key makes the change that it names, and that a reload keeps the same customer, are only tested.
+**The screen keeps up with your choices.** After any keys and reloads, the catalog is the one for the records last loaded and the sale's current dates, and an open page is the one for the selected feature. The customer's figures are from those records, and it has copies in every edition of the sale. That each key makes the change that it names, and that a reload keeps the same customer, are only tested. A change to the files isn't noticed until you press `r` and they load.
 
 ## What's only tested or checked
 Drawing and scrolling the screens, the catalog's order and its Why column, reading the folder and the command line, and today's date are only tested. The answers are also tested against a day-by-day model, generated records are written out and read back, and the built program is run on 150,000 contracts.
