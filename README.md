@@ -49,6 +49,12 @@ Put three UTF-8 CSV files in a folder, like those in sample/. The program only r
 | | exclusive | The editions that the promise covers: `weekday`, `sunday`, `both` or `none` |
 | | limit | The most of the holder's copies that another buyer may share, as a percentage such as 12.5. Blank with `none` |
 
+### What it can miss
+Each of these loads without a warning, and can get a feature offered to a rival.
+- **Two papers with one name.** Two called "Daily News" in different counties are taken for one paper with the copies of both, so a rival to either can be missed. Give each its own name, such as "Alder Daily News" and "Birch Daily News".
+- **A file that was cut short.** Files have no closing line, so one that stops between rows, or inside its last number, loads as if it were whole. The contracts or copies that were cut off don't count.
+- **Rows between two stray quotes.** A note may have several lines, so telling one from rows that quotes ran together is a guess. It can miss a hidden row that has a mistake of its own, and that contract or those copies then don't count. It can also refuse a rare note, which loads once its lines are joined.
+
 ## What's proved
 **The answers,** for any records once they're loaded, and any sale:
 - A feature is available exactly when the sale would break no contract on any of its days, including contracts that start later. Selling a paper what it has already bought counts as breaking one. The catalog lists every feature once.
