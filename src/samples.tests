@@ -32,17 +32,13 @@ pub fn star_exclusive(first: Day, last: Day) -> Contract {
 
 pub const files = embed "../sample/"
 
-fn sample_text(name: Str) -> Text {
+pub fn text(name: Str) -> Text {
   (_, bytes) = files.first_where(file => file.0 == name) else panic("there's no such sample")
   bytes.utf8() else panic("the sample isn't UTF-8")
 }
 
 pub fn syndicate() -> Syndicate {
-  load.parse(
-    sample_text("features.csv"),
-    sample_text("circulation.csv"),
-    sample_text("contracts.csv"),
-  )
+  load.parse(text("features.csv"), text("circulation.csv"), text("contracts.csv"))
 }
 
 // A spreadsheet shows none of these: control characters, a soft hyphen, zero-width characters,

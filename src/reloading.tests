@@ -1,0 +1,60 @@
+// These tests change the files while the real main is running, on a simulated machine.
+import tasks
+import extra/tui
+import server/scenarios { HostProcess }
+import ./main
+import ./samples
+
+// Starts the program on a copy of the sample. Call it inside `scenarios.run`.
+fn start_on_sample() -> HostProcess {
+  for (name, bytes) in samples.files { scenarios.write_file("records/{name}", bytes) }
+  scenarios.start_command("records --start 2027-02-01", has_terminal: true)
+}
+
+// Types the keys, and returns the screen that follows.
+fn press(program: HostProcess, keys: Str, size: (Columns, Rows) = (80, 24)) -> Text {
+  program.type_text(keys)
+  _ = tasks.sleep(1s)
+  var screen = tui.Pane.new(size.0, size.1, 0)
+  _ = screen.push(program.terminal_output())
+  screen.frame(0).text()
+}
+
+type Columns = Int where 20 <= it <= 120
+type Rows = Int where 1 <= it <= 40
+
+fn save_contracts_with(row: Str) {
+  scenarios.write_file("records/contracts.csv", "{samples.text("contracts.csv")}{row}\n")
+}
+
+const down = "\x1b[B"
+const escape = "\x1b"
+const warning = "Not reloaded, so these are still the earlier records."
+
+test "a failed reload's warning and mistake stay until the files are corrected" with scenarios {
+  scenarios.run(main.main, autostart: false, () => {
+    program = start_on_sample()
+    _ = press(program, "\r")
+    save_contracts_with("C-115,The Patient Gardener,Harbor City Star,both,2027-02-30,,both,10")
+    for (keys, shown) in [
+      ("r", "Available 5"),
+      (down, "Available 5"),
+      ("/quux\r", "No name here has"),
+      ("/patient\r\r", "╭ The Patient Gardener"),
+      (escape, "Available 5"),
+      (escape, "Pick a customer"),
+      ("{down}\r", "Selling to Birchwood Bugle"),
+    ] {
+      screen = press(program, keys)
+      expect screen.contains(shown) and screen.contains(warning)
+      expect screen.contains("contracts.csv, line 16: starts should be a date")
+    }
+
+    save_contracts_with("C-115,The Patient Gardener,Harbor City Star,both,2027-02-28,,both,10")
+    reloaded = press(program, "r")
+    expect not reloaded.contains(warning) and not reloaded.contains("line 16")
+    _ = press(program, escape)
+    page = press(program, "/courier\r\r/patient\r\r")
+    expect page.contains("Blocked: 1 contract") and page.contains("contract C-115")
+  })
+}
