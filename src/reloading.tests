@@ -58,3 +58,65 @@ test "a failed reload's warning and mistake stay until the files are corrected" 
     expect page.contains("Blocked: 1 contract") and page.contains("contract C-115")
   })
 }
+
+// Each of these leaves no question open, so that r can follow it.
+const presses: [Str] = ["\r", escape, down, "\t", "b", "e", "t", "]", "/the\r", "/quux\r", "n"]
+
+type Step = keys(u8) | question(is_refused: Bool) | reload(Files)
+type Files = good | bad_date | long_cell | missing
+
+// Changes the files, and returns the start of the mistake that they now have.
+fn prepare(files: Files) -> Str? {
+  match files {
+    :good => {
+      save_contracts_with("")
+      none
+    }
+    :bad_date => {
+      save_contracts_with("C-115,Marmalade,Granite Ledger,both,soon,,none,")
+      "contracts.csv, line 16: starts"
+    }
+    :long_cell => {
+      save_contracts_with("\nC-115,Marmalade,Granite Ledger,{"all ".repeat(900)},2027-01-01,,none,")
+      "contracts.csv, line 17: editions"
+    }
+    :missing => {
+      scenarios.remove_file("records/contracts.csv")
+      "\"records/contracts.csv\": no such"
+    }
+  }
+}
+
+test "every screen says whether the last reload failed, whatever the keys and the terminal" (
+  steps: [Step; 12],
+  columns: Columns,
+  rows: Rows,
+) with scenarios {
+  scenarios.run(main.main, autostart: false, () => {
+    program = start_on_sample()
+    size = (columns, rows)
+    program.resize(columns, rows)
+    var mistake: Str? = none
+    for step in steps {
+      screen = match step {
+        :keys(choice) => press(program, presses[choice % presses.size], size)
+        :question(is_refused) => {
+          asked = press(program, if is_refused { "f\r" } else { "/" }, size)
+          _ = press(program, escape, size)
+          asked
+        }
+        :reload(files) => {
+          mistake = prepare(files)
+          press(program, "r", size)
+        }
+      }
+
+      expect screen.contains("Not reloaded") == (mistake is not none)
+      expect screen.count("contracts.csv") <= if mistake is none { 0 } else { 1 }
+      if columns >= 80 and rows >= 24 and mistake is some(start) {
+        expect screen.contains(warning) and screen.contains(start)
+        expect screen.contains("Pick a customer") or screen.contains("Runs ")
+      }
+    }
+  })
+}
