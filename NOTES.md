@@ -10,6 +10,7 @@ None.
 4. Overlap is worked out from whole copies sold. Rounding never decides a sale.
 5. The day that I'm told a feature comes free is the first on which the whole sale could start.
 6. A row in my files that can't be understood is pointed out. It's never skipped, since it could be a promise.
+7. After a reload fails, no screen shows the earlier records without saying so.
 
 ## Other rules
 - In each county, two papers share the smaller of their two sales. Those copies are added up, and compared with all the copies of the paper that holds the promise, one edition at a time. So a metro daily is a rival to a small paper inside its area, while the small paper may be no rival to the metro.
@@ -31,4 +32,4 @@ None.
 - A limit has at most two decimals. A percentage on the screen is rounded up to two.
 - Moving a sale's start keeps its length. Its dates carry over to the next customer, and may be in the past.
 - The folder may be a link, but a file in it that links to somewhere outside it is refused.
-- At the start, the first mistake in the files ends the program with exit code 1. On a reload, the mistake is shown and the earlier records stay in use.
+- At the start, the first mistake in the files ends the program with exit code 1. On a reload, the earlier records stay in use, and a warning with the latest mistake stays at the top of every screen until a reload succeeds. It takes at most eight rows.

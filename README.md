@@ -32,7 +32,7 @@ At first the sale is for every edition that the customer prints, starts today or
 | `t` | Set the term to 13, 26, 52, 104 or 156 weeks, or no end |
 | `[` `]` | Start a week earlier or later |
 | `f` `l` | Type the sale's first or last day |
-| `r` | Read the files again |
+| `r` | Read the files again. If they have a mistake, you keep the earlier records, under a warning that stays until they load |
 | `q` | Quit |
 
 ## Your own records
@@ -68,6 +68,8 @@ Each of these loads without a warning, and can get a feature offered to a rival.
 **Loading loses no row.** If the three files load, there are as many features, counties' figures and contracts as there are rows with anything in them. That proof only counts. That each record holds what its row says, that good files are accepted, and that a mistake is reported with its line are only tested. So is deciding which names are the same paper, feature or county, which every answer depends on. Two rows that stray quotes run together count as one in the proof, and noticing them is a tested guess.
 
 **The screen keeps up with your choices.** After any keys and reloads, the catalog is the one for the records last loaded and the sale's current dates, and an open page is the one for the selected feature. The customer's figures are from those records, and it has copies in every edition of the sale. That each key makes the change that it names, and that a reload keeps the same customer, are only tested. A change to the files isn't noticed until you press `r` and they load.
+
+**A failed reload isn't forgotten.** A mistake is on record exactly when the last reload failed, and no other key changes it. That every screen draws the warning is only tested.
 
 ## What's only tested or checked
 Drawing and scrolling the screens, the catalog's order and its Why column, reading the folder and the command line, and today's date are only tested. The answers are also tested against a day-by-day model, generated records are written out and read back, and the built program is run on 150,000 contracts.

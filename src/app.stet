@@ -46,6 +46,8 @@ type Refusal { message: Text }
 // The state is copied for each key, so its large parts are Frozen.
 pub type App {
   pub readonly syndicate: Frozen<Syndicate>,
+  // Why the last reload failed, if it did. The records are then older than the files.
+  pub readonly reload_mistake: Text? = none,
   // The dates that the next customer's sale begins with.
   pub readonly start: Day,
   pub readonly term: Term = :endless,
@@ -62,6 +64,9 @@ pub type App {
       and visit.catalog.sale.term == @term
   }
   claim if @visit is some(visit) { can_be_judged(visit.catalog.sale, @syndicate) }
+
+  // Only another reload takes a failed one's mistake away.
+  claim every pub method except [reload, fail_reload] { @reload_mistake == old @reload_mistake }
 
 // Whether the customer's figures are those on record, and it has copies in each edition of the
 // sale.
@@ -244,6 +249,7 @@ fn next_match(listed: [Text], wanted: Str, row: Size) -> Size? {
 // Takes up newly loaded records, and keeps the salesperson's place if it's still there.
 pub fn App.reload(edit self, take syndicate: Syndicate) {
   claim identical(@syndicate.value, old syndicate)
+  claim @reload_mistake is none
 
   same_paper = if @syndicate.papers.get(@paper_row) is some(selected) {
     syndicate.papers.find_where(paper => is_same_name(paper.name, selected.name))
@@ -252,6 +258,7 @@ pub fn App.reload(edit self, take syndicate: Syndicate) {
   }
 
   @syndicate = Frozen.of(syndicate)
+  @reload_mistake = none
   @paper_row = same_paper else 0
   @notice = "The files were read again."
 
@@ -263,3 +270,6 @@ pub fn App.reload(edit self, take syndicate: Syndicate) {
     @notice = "The files no longer have that customer's copies for this sale."
   }
 }
+
+// The earlier records stay in use.
+pub fn App.fail_reload(edit self, mistake: Str) { @reload_mistake = mistake }

@@ -25,9 +25,9 @@ Options is cli.Cli { folder as "FOLDER", start as "--start DATE" }
 const time_to_stop = 5s
 
 fn reload(edit app: App, folder: Path) {
-  app.reload(load.read_folder(folder)) catch e {
-    app.notice = "Not reloaded, so these are still the earlier records.\n{e}"
-  }
+  claim (app.reload_mistake is none) == (load.read_folder returned _)
+
+  app.reload(load.read_folder(folder)) catch e { app.fail_reload("{e}") }
 }
 
 // Takes over the terminal, runs the view until it ends, and then puts the terminal back.

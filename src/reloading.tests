@@ -8,7 +8,9 @@ import ./samples
 // Starts the program on a copy of the sample. Call it inside `scenarios.run`.
 fn start_on_sample() -> HostProcess {
   for (name, bytes) in samples.files { scenarios.write_file("records/{name}", bytes) }
-  scenarios.start_command("records --start 2027-02-01", has_terminal: true)
+  program = scenarios.start_command("records --start 2027-02-01", has_terminal: true)
+  expect press(program, "").contains("Pick a customer")
+  program
 }
 
 // Types the keys, and returns the screen that follows.

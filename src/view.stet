@@ -1,11 +1,13 @@
 // Chooses the screen, and handles the keys that work on all of them.
 import extra/term_ui as ui
-import extra/tui { Style }
 import ./app { App, Question }
 import ./screens/customers
 import ./screens/feature
 import ./screens/listings
+import ./screens/styles
 import ./screens/terms
+
+const not_reloaded = "Not reloaded"
 
 pub fn show(edit app: App) {
   // A notice lasts until the next key.
@@ -14,6 +16,7 @@ pub fn show(edit app: App) {
     false
   })
 
+  if app.reload_mistake is some(mistake) { warn_of_old_records(mistake) }
   terms.show(edit app)
   if app.visit is some(visit) {
     match visit.opened {
@@ -33,11 +36,15 @@ pub fn show(edit app: App) {
 
   if app.visit is not none and ui.is_pressed(:escape, help: "back") { app.go_back() }
   if ui.is_pressed(:char('q'), help: "quit") { ui.quit() }
-  if not app.notice.is_empty() {
-    ui.text(app.notice, style: Style { color: :yellow, bold: true })
-  }
-
+  if not app.notice.is_empty() { ui.text(app.notice, style: styles.warning) }
   if app.prompt is some(prompt) { ask(edit app, prompt.question) } else { ui.key_help() }
+}
+
+// A mistake may quote a cell of any length, so the height is limited to leave room for the records.
+fn warn_of_old_records(mistake: Str) {
+  ui.column(height: :at_most(8), style: styles.warning, () => {
+    ui.text("{not_reloaded}, so these are still the earlier records.\n{mistake}")
+  })
 }
 
 fn ask(edit app: App, question: Question) {
@@ -47,4 +54,9 @@ fn ask(edit app: App, question: Question) {
     if ui.is_pressed(:escape, help: "cancel") { app.prompt = none }
     ui.key_help()
   })
+
+  // On a short terminal, the dialog covers the warning, so its first words are drawn again.
+  if app.reload_mistake is not none {
+    ui.overlay(:top_left, () => ui.label(not_reloaded, style: styles.warning))
+  }
 }

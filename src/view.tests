@@ -1,4 +1,5 @@
 // These tests type into the whole interface, with the records in sample/.
+import extra/tui
 import ./app { Prompt }
 import ./load
 import ./periods

@@ -6,6 +6,7 @@ import ../papers { Copies }
 
 pub const strong = Style { bold: true }
 pub const muted = Style { dim: true }
+pub const warning = Style { color: :yellow, bold: true }
 
 pub table of_status(status: Status) -> Style {
   :available => Style { color: :green, bold: true }
