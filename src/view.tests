@@ -301,6 +301,49 @@ test "the first and last days can be typed" {
   expect screen_after("\rtl\r") == screen_after("\r")
 }
 
+test "a typed last day stays put when the start or the customer changes" {
+  typed = "\rl2027-09-30\rf2027-01-01\r"
+  expect screen_after(typed).contains("Runs 2027-01-01 to 2027-09-30 (273 days)")
+  page = screen_after("{typed}/night\r\r")
+  expect page.contains("Blocked: 1 contract") and page.contains("contract C-105")
+  screen = screen_after("{typed}{escape}/granite\r\r[")
+  expect screen.contains("Selling to Granite Ledger")
+  expect screen.contains("Runs 2026-12-25 to 2027-09-30")
+}
+
+const ends_too_soon = "The sale can't end before it starts."
+
+test "a start after the typed last day is refused, until t picks a term again" {
+  refused = screen_after("\rl2027-09-03\rf2027-09-04\r")
+  expect refused.contains(ends_too_soon) and refused.contains("Runs 2027-02-01 to 2027-09-03")
+
+  one_day = "\rl2027-09-03\rf2027-09-03\r"
+  expect screen_after(one_day).contains("Runs 2027-09-03 to 2027-09-03 (1 day)")
+  expect screen_after("{one_day}]").contains(ends_too_soon)
+  expect screen_after("{one_day}]").contains("Runs 2027-09-03 to 2027-09-03 (1 day)")
+  expect screen_after("{one_day}]t").contains("Runs 2027-09-03 to 2027-12-02 (13 weeks)")
+  expect screen_after("{one_day}]t]").contains("Runs 2027-09-10 to 2027-12-09 (13 weeks)")
+}
+
+test "a feature comes free on the first day from which the sale could run to its typed last day" {
+  added = "C-115,Gravel Road,Harbor City Star,both,2027-04-01,,both,10"
+  syndicate = load.parse(
+    samples.text("features.csv"),
+    samples.text("circulation.csv"),
+    samples.text("contracts.csv") + added,
+  )
+  (keys, shown) = each(
+    ("", "Soon free Gravel Road comic Free from 2027-03-01"),
+    ("f2027-03-01\r", "Available Gravel Road"),
+    (
+      "f2027-03-01\rf2027-02-01\rl2027-04-14\r/second\r\r",
+      "Blocked: 1 contract in the way. It isn't free before the sale ends.",
+    ),
+    ("l2027-04-15\r", "Soon free Second Helpings column Free from 2027-04-15"),
+  )
+  expect tidy(frame_after("\rl2027-03-31\r{keys}", app_with(syndicate)).text()).contains(shown)
+}
+
 test "a date that's refused or canceled changes nothing" {
   expect screen_after("\rf2027-02-30\r").contains("Type a date such as")
   expect screen_after("\rl2027-01-31\r").contains("The sale can't end before it starts.")
