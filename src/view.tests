@@ -4,6 +4,7 @@ import ./app { Prompt }
 import ./load
 import ./periods
 import ./samples
+import ./catalog
 
 const down = "\x1b[B"
 const page_down = "\x1b[6~"
@@ -467,6 +468,106 @@ test "any keys on any screen leave a catalog that fits its sale" (
     expect sale.customer.name == app.syndicate.papers[app.paper_row].name
     expect sale.customer.prints(sale.editions) and visit.row < visit.catalog.listings.size
   }
+}
+
+// The days below are counted from 2027-02-01, and reach the ends of most of the sample's contracts.
+type Offset = Int where -40 <= it <= 400
+
+type DateStep =
+  | first_day(Offset)
+  | last_day(Offset?)
+  | week(is_later: Bool)
+  | term
+  | editions
+  | customer
+  | reload
+
+fn date(offset: Int) -> Text { periods.day_text(20_850 + offset) }
+
+test "the sale's dates change only as the salesperson asks, whatever else is done" (
+  steps: [DateStep; 12],
+) {
+  var app = app_with(samples.syndicate()), first = 0, last: Int? = none, is_typed = false
+  app.pick_customer()
+  for step in steps {
+    var start = first, is_refused = false
+    keys: Text = match step {
+      :first_day(day) => {
+        start = day
+        "f{date(day)}\r"
+      }
+      :week(is_later) => {
+        start += if is_later { 7 } else { -7 }
+        if is_later { "]" } else { "[" }
+      }
+      :last_day(typed) => {
+        is_refused = typed is some(day) and day < first
+        if not is_refused { (last, is_typed) = (typed, true) }
+        "l{typed.map(day => date(day)) else ""}\r"
+      }
+      :term => {
+        ends = [13, 26, 52, 104, 156].map(weeks => first + 7 * weeks - 1)
+        last = ends.first_where(end => end > (last else first))
+        is_typed = false
+        "t"
+      }
+      :editions => "e"
+      :customer => "{escape}{down}\r"
+      :reload => {
+        app.reload(samples.syndicate())
+        ""
+      }
+    }
+
+    if is_typed and last is some(day) and start > day {
+      is_refused = true
+    } else {
+      if not is_typed { last = last.map(day => day + start - first) }
+      first = start
+    }
+
+    var session = ui.Session.new((100, 50))
+    _ = render(edit session, edit app)
+    session.send_keys(keys, uses_alt: false)
+    screen = tidy(render(edit session, edit app).text())
+    app.prompt = none
+    app.notice.clear()
+    expect screen.contains(ends_too_soon) == is_refused
+    expect screen.contains(match last {
+      some(day) => "Runs {date(first)} to {date(day)} ("
+      none => "Runs from {date(first)}, with no end"
+    })
+  }
+}
+
+test "with any typed last day, a feature comes free on the first start that makes it available" (
+  last: Offset,
+) {
+  var app = app_with(samples.syndicate())
+  app.pick_customer()
+  answer(edit app, :first_day, date(-40))
+  answer(edit app, :last_day, date(last))
+  promised = listings_by_name(app).map(listing => listing.free_from)
+
+  var found: List<periods.Day?> = promised.map(_ => none)
+  for start in -40..=last {
+    answer(edit app, :first_day, date(start))
+    for row, listing in listings_by_name(app) {
+      if listing.status is :available and found[row] is none { found[row] = app.start }
+    }
+  }
+
+  expect found == promised
+}
+
+fn answer(edit app: App, question: Question, typed: Str) {
+  app.prompt = Prompt { question, typed }
+  app.submit()
+}
+
+fn listings_by_name(app: App) -> List<catalog.Listing> {
+  visit = app.visit else panic("no customer was picked")
+  visit.catalog.listings.sorted_by(listing => listing.feature.name[..])
 }
 
 test "a name can't send commands to the terminal" {
