@@ -8,9 +8,10 @@ None.
 2. A feature isn't kept from me unless a contract really is in the way, and opening it shows me every such contract.
 3. A promise that covers only Sunday editions never blocks a weekday sale.
 4. Overlap is worked out from whole copies sold. Rounding never decides a sale.
-5. The day that I'm told a feature comes free is the first on which the whole sale could start.
+5. The day that I'm told a feature comes free is the first on which the whole sale could start. If I move the start to that day, it's available, and it isn't for any start in between.
 6. A row in my files that can't be understood is pointed out. It's never skipped, since it could be a promise.
 7. After a reload fails, no screen shows the earlier records without saying so.
+8. A last day that I typed changes only when I change it.
 
 ## Other rules
 - In each county, two papers share the smaller of their two sales. Those copies are added up, and compared with all the copies of the paper that holds the promise, one edition at a time. So a metro daily is a rival to a small paper inside its area, while the small paper may be no rival to the metro.
@@ -30,6 +31,7 @@ None.
 - A row needs as many cells as the header, unless its line is completely empty. No two columns may have the same name.
 - A quoted cell may have several lines, unless it looks as if two stray quotes had run rows together. That's when it has a whole row's commas, and either one runs straight into a letter, or a line has a kind, a number of weekday copies or a start date just where that file's rows do.
 - A limit has at most two decimals. A percentage on the screen is rounded up to two.
-- Moving a sale's start keeps its length. Its dates carry over to the next customer, and may be in the past.
+- A sale's dates carry over to the next customer, and may be in the past.
+- A sale with a typed last day has its length shown in days, and a term from `t` in weeks. After a typed last day, `t` picks the shortest term that's longer than the sale. A last day of 9999-12-31 means no end.
 - The folder may be a link, but a file in it that links to somewhere outside it is refused.
 - At the start, the first mistake in the files ends the program with exit code 1. On a reload, the earlier records stay in use, and a warning with the latest mistake stays at the top of every screen until a reload succeeds. It takes at most eight rows.

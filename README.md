@@ -35,6 +35,8 @@ At first the sale is for every edition that the customer prints, starts today or
 | `r` | Read the files again. If they have a mistake, you keep the earlier records, under a warning that stays until they load |
 | `q` | Quit |
 
+A term from `t` moves with the start. A last day that you type stays put until you use `l` or `t` again, and a start after it is refused. A feature then comes free on the first day from which the sale could run to that last day, and is blocked if there's none.
+
 ## Your own records
 Put three UTF-8 CSV files in a folder, like those in sample/. The program only reads them.
 
@@ -61,13 +63,13 @@ Each of these loads without a warning, and can get a feature offered to a rival.
 - The contracts found to be in the way are exactly those that the sale would break, and a feature that isn't available has at least one.
 - Another paper's Sunday-only promise neither blocks nor delays a weekday sale.
 - Rivalry is decided from whole copies, with no rounding. The rounded percentage is over the limit exactly when the true one is.
-- The day that a feature comes free is the first on which the whole sale could start. It's soon free exactly when that's 1 to 90 days after the chosen start. A day that's written as a date reads back as the same day.
+- The day that a feature comes free is the first on which the whole sale could start, keeping its term or its typed last day. Starting then makes it available, and no start in between does. It's soon free exactly when that's 1 to 90 days after the chosen start. A day that's written as a date reads back as the same day.
 
 **An opened feature's page** has a section for every contract in the way, and for no other. A section gives a reason for just the editions in the way. For a rival, it lists every county where both papers sell, with the copies on record, and those add up to the shared copies. The proof stops at the page's lines. The wording of its headings and sentences, with the dates and figures in them, is only tested.
 
 **Loading loses no row.** If the three files load, there are as many features, counties' figures and contracts as there are rows with anything in them. That proof only counts. That each record holds what its row says, that good files are accepted, and that a mistake is reported with its line are only tested. So is deciding which names are the same paper, feature or county, which every answer depends on. Two rows that stray quotes run together count as one in the proof, and noticing them is a tested guess.
 
-**The screen keeps up with your choices.** After any keys and reloads, the catalog is the one for the records last loaded and the sale's current dates, and an open page is the one for the selected feature. The customer's figures are from those records, and it has copies in every edition of the sale. That each key makes the change that it names, and that a reload keeps the same customer, are only tested. A change to the files isn't noticed until you press `r` and they load.
+**The screen keeps up with your choices.** After any keys and reloads, the catalog is the one for the records last loaded and the sale's current dates, and an open page is the one for the selected feature. The customer's figures are from those records, and it has copies in every edition of the sale. A typed last day is the sale's last whatever the start, and only `l` and `t` change it. That each key makes the change that it names, and that a reload keeps the same customer, are only tested. A change to the files isn't noticed until you press `r` and they load.
 
 **A failed reload isn't forgotten.** A mistake is on record exactly when the last reload failed, and no other key changes it. That every screen draws the warning is only tested.
 

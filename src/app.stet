@@ -57,6 +57,8 @@ pub type App {
   pub last_search: Text = "",
   pub notice: Text = "",
 }
+  claim @start <= @term.latest_start()
+
   // The catalog is never left over from earlier records or other dates.
   claim if @visit is some(visit) {
     identical(visit.catalog.value, Catalog.new(@syndicate.features, visit.catalog.sale))
@@ -67,6 +69,9 @@ pub type App {
 
   // Only another reload takes a failed one's mistake away.
   claim every pub method except [reload, fail_reload] { @reload_mistake == old @reload_mistake }
+
+  // The term, and so a typed last day, changes only when the salesperson gives another.
+  claim every pub method except [next_term, submit] { @term == old @term }
 
 // Whether the customer's figures are those on record, and it has copies in each edition of the
 // sale.
@@ -133,6 +138,7 @@ fn is_same_name(a: Str, b: Str) -> Bool { names.key(a) == names.key(b) }
 
 fn App.change_sale(edit self, editions: Editions, start: Day, term: Term) {
   proved require if @visit is some(visit) { visit.catalog.sale.customer.prints(editions) }
+  proved require start <= term.latest_start()
 
   edit visit = @visit else return
   visit.revise(@syndicate, Sale { ..visit.catalog.sale, editions, start, term })
@@ -141,6 +147,10 @@ fn App.change_sale(edit self, editions: Editions, start: Day, term: Term) {
 }
 
 fn App.set_dates(edit self, start: Day, term: Term) {
+  if start > term.latest_start() {
+    fail Refusal { message: "The sale can't end before it starts." }
+  }
+
   if @visit is some(visit) { @change_sale(visit.catalog.sale.editions, start, term) }
 }
 
@@ -163,10 +173,19 @@ pub fn App.next_editions(edit self) {
   @change_sale(editions, @start, @term)
 }
 
-pub fn App.next_term(edit self) { @set_dates(@start, term_after(@term)) }
+pub fn App.next_term(edit self) {
+  if @visit is some(visit) {
+    @change_sale(visit.catalog.sale.editions, @start, term_after(@term, @start))
+  }
+}
 
-fn term_after(term: Term) -> Term {
-  :days(count) = term else return :days(usual_terms[0])
+fn term_after(term: Term, start: Day) -> Term {
+  count = match term {
+    :endless => return :days(usual_terms[0])
+    :days(days) => days
+    :until(last) => last - start + 1
+  }
+
   if usual_terms.first_where(usual => usual > count) is some(longer) {
     :days(longer)
   } else {
@@ -180,13 +199,15 @@ pub fn App.move_start(edit self, days: Int) {
     return
   }
 
-  @set_dates(start, @term)
+  @set_dates(start, @term) catch refusal { @notice = refusal.message }
 }
 
 pub fn App.ask(edit self, question: Question) { @prompt = Prompt { question } }
 
 // An answer that's refused stays in the prompt, to be corrected.
 pub fn App.submit(edit self) {
+  claim @term == old @term or (old self).prompt?.question == :last_day
+
   prompt = @prompt else return
   answer = copy prompt.typed.trim()
   match prompt.question {
@@ -207,12 +228,14 @@ fn typed_day(answer: Str) -> Day {
 }
 
 fn App.set_end(edit self, last: Day) {
-  if last < @start {
-    fail Refusal { message: "The sale can't end before it starts." }
+  // The day is the sale's last, whichever start is chosen later.
+  claim if succeeds and @visit is not none {
+    every start: Day {
+      if start <= last { @term.starting(start).last == last }
+    }
   }
 
-  term: Term = if last == periods.end_of_calendar { :endless } else { :days(last - @start + 1) }
-  @set_dates(@start, term)
+  @set_dates(@start, if last == periods.end_of_calendar { :endless } else { :until(last) })
 }
 
 fn App.find(edit self, wanted: Str) {

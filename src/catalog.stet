@@ -34,11 +34,12 @@ pub fn judge(feature: Frozen<Feature>, sale: Sale) -> Listing {
   claim (result.status is :soon) == (result.free_from is some(day) and 1 <= day - sale.start <= 90)
   claim identical(result.obstacles, feature.contracts.filter(contract => sale.breaks(contract)))
   claim if result.free_from is some(day) {
-    day >= sale.start and feature.allows(Sale { ..sale, start: day })
+    sale.start <= day <= sale.term.latest_start() and feature.allows(Sale { ..sale, start: day })
   }
 
   claim every day: Day {
-    if day >= sale.start and feature.allows(Sale { ..sale, start: day }) {
+    if sale.start <= day <= sale.term.latest_start()
+        and feature.allows(Sale { ..sale, start: day }) {
       result.free_from is some(first) and first <= day
     }
   }
@@ -130,6 +131,14 @@ pub proof fn sunday_promise_is_harmless(
 
   claim judge(after, sale).free_from == judge(before, sale).free_from
   claim judge(after, sale).status == judge(before, sale).status
+}
+
+// A salesperson who moves the start to the day that a feature comes free finds it available, and
+// doesn't on any day before that.
+pub proof fn free_day_is_first_available(feature: Frozen<Feature>, sale: Sale, start: Day) {
+  claim if judge(feature, sale).free_from is some(free) and sale.start <= start <= free {
+    (judge(feature, Sale { ..sale, start }).status is :available) == (start == free)
+  }
 }
 
 // A salesperson is never refused a feature with no contract to show for it.

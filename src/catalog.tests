@@ -89,6 +89,7 @@ test "a listing agrees with a day-by-day model" (
   sold: Editions,
   start: Days,
   more_days: Days?,
+  is_last_day_typed: Bool,
 ) {
   horizon = 150  // Nothing starts or ends after this day.
   press = List.filled_by(3, n => {
@@ -118,11 +119,18 @@ test "a listing agrees with a day-by-day model" (
     day => deals.any(deal => is_broken_on(day, deal, sold, figures)),
   )
   var free_from: Day? = none
+  typed_last = if is_last_day_typed { more_days.map(more => start + more) } else { none }
   for day in reverse start..horizon {
-    if not is_taken[day..day + (more_days else horizon) + 1].has(true) { free_from = day }
+    last = typed_last else (day + (more_days else horizon))
+    if day <= last and not is_taken[day..last + 1].has(true) { free_from = day }
   }
 
-  term: periods.Term = if more_days is some(more) { :days(more + 1) } else { :endless }
+  term: periods.Term = match (typed_last, more_days) {
+    (some(last), _) => :until(last)
+    (none, some(more)) => :days(more + 1)
+    (none, none) => :endless
+  }
+
   listing = judged(signed, Sale { customer: press[0], editions: sold, start, term })
   expect listing.obstacles.map(contract => contract.id) == in_the_way
   expect listing.free_from == free_from

@@ -18,11 +18,16 @@ pub data Contract {
 
 // A sale that's being considered.
 pub data Sale { customer: Frozen<Paper>, editions: Editions, start: Day, term: Term }
+  where start <= term.latest_start()
 
 pub fn Sale.period(self) -> Period {
   claim every day: Day {
     result.has(day)
-      == (day >= @start and if @term is :days(count) { day - @start < count } else { true })
+      == (day >= @start and match @term {
+        :endless => true
+        :days(count) => day - @start < count
+        :until(last) => day <= last
+      })
   }
 
   @term.starting(@start)

@@ -34,7 +34,7 @@ pub fn explain(listing: Listing, sale: Sale) -> List<Line> {
   // After the verdict, the page is every contract's section, whole and in order of their starts.
   claim result[1..] == by_start(listing.obstacles).flat_map(contract => section(contract, sale))
 
-  var lines: List<Line> = [:verdict(listing.status, verdict(listing))]
+  var lines: List<Line> = [:verdict(listing.status, verdict(listing, sale))]
   lines.append(by_start(listing.obstacles).flat_map(contract => section(contract, sale)))
   lines
 }
@@ -45,12 +45,13 @@ fn by_start(obstacles: [Contract]) -> List<Contract> {
   obstacles.sorted_by(contract => contract.period.first)
 }
 
-fn verdict(listing: Listing) -> Text {
+fn verdict(listing: Listing, sale: Sale) -> Text {
   if listing.status is :available { return "Available: this sale would honor every contract." }
 
   state = "{listing.status.title}: {listing.obstacles.size.with_noun("contract")} in the way."
   match listing.free_from {
     some(day) => "{state} This sale could start on {day_text(day)}."
+    none if sale.term is :until(_) => "{state} It isn't free before the sale ends."
     none => "{state} Waiting won't free it."
   }
 }

@@ -26,28 +26,40 @@ pub fn Period.overlaps(self, other: Period) -> Bool {
 
 pub type DayCount = Int where it >= 1
 
-// How long a sale lasts.
-pub type Term = endless | days(DayCount)
+// How long a sale lasts. If its start moves, `days` keeps its length, and `until` its last day.
+pub type Term = endless | days(DayCount) | until(Day)
+
+pub fn Term.latest_start(self) -> Day {
+  // The only starts that are ruled out are those after the last day.
+  claim every day: Day { (day > result) == (self is :until(last) and last < day) }
+
+  if self is :until(last) { last } else { end_of_calendar }
+}
 
 pub fn Term.starting(self, first: Day) -> Period {
+  require first <= @latest_start()
   claim result.first == first
   claim result.last == match self {
     :endless => end_of_calendar
     :days(count) => min(first + count - 1, end_of_calendar)
+    :until(last) => last
   }
 
   match self {
     :days(count) if count <= end_of_calendar - first => Period { first, last: first + count - 1 }
+    :until(last) => Period { first, last }
     else => Period { first, last: end_of_calendar }
   }
 }
 
 pub spec fn is_clear(taken: [Period], term: Term, start: Day) -> Bool {
-  every period in taken { not period.overlaps(term.starting(start)) }
+  start <= term.latest_start()
+    and every period in taken { not period.overlaps(term.starting(start)) }
 }
 
 // Returns the first day, from `earliest` on, when the term could start and miss all of `taken`.
 pub fn first_clear_start(taken: [Period], term: Term, earliest: Day) -> Day? {
+  require earliest <= term.latest_start()
   claim if result is some(found) { found >= earliest and is_clear(taken, term, found) }
   claim every day: Day {
     if day >= earliest and is_clear(taken, term, day) { result is some(found) and found <= day }
@@ -62,7 +74,7 @@ pub fn first_clear_start(taken: [Period], term: Term, earliest: Day) -> Day? {
     }
 
     if period.first > term.starting(start).last { return start }
-    if period.is_endless() { return none }
+    if period.last >= term.latest_start() { return none }
     start = max(start, period.last + 1)
   }
 

@@ -26,4 +26,12 @@ test "periods may start together, or lie inside one another" {
   expect first_clear_start(taken, :days(1), 0) == 51
 }
 
+test "a fixed last day leaves only the days up to it" {
+  taken = [Period { first: 20, last: 29 }, Period { first: 0, last: 9 }]
+  expect first_clear_start(taken, :until(9), 0) is none
+  expect first_clear_start(taken, :until(each(10, 19)), 0) == 10
+  expect first_clear_start(taken, :until(each(20, 29)), 0) is none
+  expect first_clear_start(taken, :until(30), 0) == 30
+}
+
 expect first_clear_start([], :endless, 7) == 7

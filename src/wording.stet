@@ -9,8 +9,16 @@ pub fn dates(period: Period) -> Text {
 }
 
 pub fn sale_dates(sale: Sale) -> Text {
-  :days(count) = sale.term else return dates(sale.period())
-  length = if count % 7 == 0 { (count / 7).with_noun("week") } else { count.with_noun("day") }
+  length = match sale.term {
+    :endless => return dates(sale.period())
+    :days(count) => if count % 7 == 0 {
+      (count / 7).with_noun("week")
+    } else {
+      count.with_noun("day")
+    }
+    :until(last) => (last - sale.start + 1).with_noun("day")
+  }
+
   "{dates(sale.period())} ({length})"
 }
 
