@@ -459,3 +459,29 @@ test "a mistake in a header is reported with its line, though blank lines come f
   )
   expect circulation_mistake("\n\n{header}\n").starts_with("circulation.csv, line 3: ")
 }
+
+fn two_counties(first: Str, second: Str) -> Text {
+  "{circulation_header}Bugle,\"{first}\",5,0\nStar,\"{second}\",10,0"
+}
+
+test "two counties that may be one are refused" {
+  (first, second) = each(
+    ("St. Louis", "St Louis"),
+    ("Doña Ana", "Dona Ana"),
+    ("De Kalb", "DeKalb"),
+    ("Lake County, IL", "Lake, IL"),
+  )
+  expect circulation_mistake(two_counties(first, second))
+    == "circulation.csv, line 3: \"{first}\" on line 2 and \"{second}\" on line 3 may be the same "
+      + "county. Spell them alike, or add the state or the city to tell them apart"
+}
+
+test "counties that are plainly two, or plainly one, still load" {
+  (first, second, shared) = each(
+    ("Baltimore City", "Baltimore County", 0),
+    ("Lake, IL", "Lake, IN", 0),
+    ("ALDER", "Alder", 5),
+  )
+  found = papers_in(two_counties(first, second))
+  expect overlap.shared_copies(found[1].weekday, found[0].weekday) == shared
+}

@@ -52,6 +52,26 @@ test "a mistake in a file stops it before the screen opens" {
   expect Log.lines == ["forsale: circulation.csv, line 2: county is blank"]
 }
 
+// Starts the program after changing some text in the sample's circulation, and returns its refusal.
+fn refusal_after_changing(before: Str, after: [u8]) -> Text {
+  (head, some(tail)) = samples.text("circulation.csv").cut_text(before) else panic("it isn't there")
+  io.save("records/circulation.csv", concat([head, after, tail]))
+  Stdin.after(1s, "q")
+  expect main() == 1 and Stdout.out.is_empty()
+  Log.lines.join("\n")
+}
+
+test "a county that's spelled in two ways stops it, with both spellings and their lines" {
+  expect refusal_after_changing("Courier,Alder,", "Courier,Alder County,")
+    .starts_with(`forsale: circulation.csv, line 6: "Alder County" on line 2 and "Alder" on line 6`)
+}
+
+test "a paper that's spelled in two ways stops it, with both spellings and their lines" {
+  other = each("The Alder Falls Courier", "Alder Falls Courier.")
+  expect refusal_after_changing("Alder Falls Courier", other)
+    .contains("line 3: \"{other}\" on line 2 and \"Alder Falls Courier\" on line 3")
+}
+
 test "a missing file is named" {
   io.remove("records/circulation.csv")
   expect main() == 1
