@@ -485,3 +485,66 @@ test "counties that are plainly two, or plainly one, still load" {
   found = papers_in(two_counties(first, second))
   expect overlap.shared_copies(found[1].weekday, found[0].weekday) == shared
 }
+
+// The test below types a name of three words in two ways. Each word is one of these.
+const name_words: [[Str; 3]] = [
+  ["Dona", "Doña", "DON\u{303}A"],
+  ["Marys", "Mary's", "Mary´s"],
+  ["Lodz", "Łódź", "L.O.D.Z."],
+]
+
+const joints: [Str] = [" ", "", "-", ", ", " / ", "\u{a0}", " & "]
+
+data TypedWord { form: OneOfThree, joint: u8, follows_extra: Bool }
+data TypedName { words: [TypedWord; 3], ends_in_extra: Bool, extra: OneOfThree }
+
+fn TypedName.text(self, words: [OneOfThree; 3], extras: [Str; 3]) -> Text {
+  var name = ""
+  for at, word in @words {
+    if word.follows_extra { name.add(" {extras[@extra]} ") }
+    name.add("{name_words[words[at]][word.form]}{joints[word.joint % joints.size]}")
+  }
+
+  if @ends_in_extra { name.add(" ({extras[@extra]})") }
+  names.tidy(name)
+}
+
+test "one name never loads as two, however it's spelled, and different words always do" (
+  words: [OneOfThree; 3],
+  other_words: [OneOfThree; 3]?,
+  typed: [TypedName; 2],
+  is_paper: Bool,
+) {
+  extras: [Str; 3] = if is_paper { ["The", "THE", "the,"] } else { ["County", "PARISH", "county,"] }
+  first = typed[0].text(words, extras)
+  second = typed[1].text(other_words else words, extras)
+  rows = [first, first, second].map(name => "\"{name}\"")
+  var text: Text = circulation_header
+  for at, name in rows {
+    text.add(if is_paper { "{name},{at},1,1\n" } else { "{at},{name},1,1\n" })
+  }
+
+  is_same_words = (other_words else words) == words
+  if is_same_words and names.key(first) != names.key(second) {
+    expect circulation_mistake(text)
+      .starts_with("circulation.csv, line 4: \"{first}\" on line 2 and \"{second}\" on line 4 ")
+  } else {
+    found = papers_in(text)
+    counties = Set.of(found.flat_map(paper => paper.weekday.by_county.keys()))
+    expect (if is_paper { found.size } else { counties.size }) == if is_same_words { 1 } else { 2 }
+  }
+}
+
+test "a word that may be left out still counts inside a longer word, or in the other column" {
+  (first, second, is_refused) = each(
+    ("Star,LakeCounty", "Bugle,Lake County", true),
+    ("TheStar,Lake", "The Star,Pine", true),
+    ("Star,Parishville", "Star,Ville", false),
+    ("Thebes Star,Lake", "Bes Star,Lake", false),
+    ("Lake County Star,Lake", "Lake Star,Lake", false),
+    ("Star,The Dalles", "Star,Dalles", false),
+    ("St. Louis,Lake", "Star,St Louis", false),
+  )
+  mistake = circulation_mistake("{circulation_header}{first},1,1\n{second},1,1")
+  expect if is_refused { mistake.contains("may be the same") } else { mistake == "no mistake" }
+}
