@@ -21,6 +21,7 @@ None.
 - There are two editions, weekday and Sunday. Saturday is a weekday.
 - The new sale carries no promise of its own. "Available" doesn't mean that the customer could have the feature exclusively.
 - Two papers need two names. There's no official list of papers or counties.
+- circulation.csv is refused if two of its counties, or two of its papers, may be one name, as README.md describes. Symbols such as + count as punctuation. "County", "Parish" and "The" count only as whole words, so "Parishville" and "Ville" are two counties. Features aren't compared in this way.
 - A file needs no closing line.
 - A customer's own contract blocks selling it the same feature in the same edition on the same days, and shows as "Already bought". Its own promise never blocks it.
 - A customer can only be sold editions in which it has copies on record.

@@ -43,7 +43,7 @@ Put three UTF-8 CSV files in a folder, like those in sample/. The program only r
 | File | Column | What it holds |
 |-|-|-|
 | features.csv | feature, kind | A name, and `comic` or `column` |
-| circulation.csv | paper, county | One row for each county where a paper sells, and no rows of totals. Spell each name the same way every time. If two counties or two papers share a name, add the state or the city |
+| circulation.csv | paper, county | One row for each county where a paper sells, and no rows of totals. Spell each name the same way every time |
 | | weekday, sunday | Whole copies sold, or 0 |
 | contracts.csv | contract, feature, paper | Your reference, what was sold, and who holds it |
 | | editions | Where the holder carries it: `weekday`, `sunday` or `both` |
@@ -51,8 +51,15 @@ Put three UTF-8 CSV files in a folder, like those in sample/. The program only r
 | | exclusive | The editions that the promise covers: `weekday`, `sunday`, `both` or `none` |
 | | limit | The most of the holder's copies that another buyer may share, as a percentage such as 12.5. Blank with `none` |
 
+Case and extra spaces don't matter in a name. But circulation.csv is refused, with both spellings and their lines, if it has:
+- two counties that differ only in punctuation, spaces, accents, or the word "County" or "Parish", such as "St. Louis" and "St Louis County";
+- two papers that differ only in punctuation, spaces, accents, or the word "The".
+
+If they're one, spell them alike. If they really are two, add the state or the city: "Lake, IL" and "Lake, IN", or "Baltimore City" and "Baltimore County". Change a paper's name in contracts.csv too.
+
 ### What it can miss
 Each of these loads without a warning, and can get a feature offered to a rival.
+- **Other differences in spelling.** "Saint Louis" and "St. Louis" count as two, as do "Lake" and "Lake, IL", or a name and a typo of it. Their overlap is missed.
 - **Two papers with one name.** Two called "Daily News" in different counties are taken for one paper with the copies of both, so a rival to either can be missed. Give each its own name, such as "Alder Daily News" and "Birch Daily News".
 - **A file that was cut short.** Files have no closing line, so one that stops between rows, or inside its last number, loads as if it were whole. The contracts or copies that were cut off don't count.
 - **Rows between two stray quotes.** A note may have several lines, so telling one from rows that quotes ran together is a guess. It can miss a hidden row that has a mistake of its own, and that contract or those copies then don't count. It can also refuse a rare note, which loads once its lines are joined.
@@ -67,7 +74,7 @@ Each of these loads without a warning, and can get a feature offered to a rival.
 
 **An opened feature's page** has a section for every contract in the way, and for no other. A section gives a reason for just the editions in the way. For a rival, it lists every county where both papers sell, with the copies on record, and those add up to the shared copies. The proof stops at the page's lines. The wording of its headings and sentences, with the dates and figures in them, is only tested.
 
-**Loading loses no row.** If the three files load, there are as many features, counties' figures and contracts as there are rows with anything in them. That proof only counts. That each record holds what its row says, that good files are accepted, and that a mistake is reported with its line are only tested. So is deciding which names are the same paper, feature or county, which every answer depends on. Two rows that stray quotes run together count as one in the proof, and noticing them is a tested guess.
+**Loading loses no row.** If the three files load, there are as many features, counties' figures and contracts as there are rows with anything in them. That proof only counts. That each record holds what its row says, that good files are accepted, and that a mistake is reported with its line are only tested. So is deciding which names are the same paper, feature or county, and which are too alike to accept, which every answer depends on. Two rows that stray quotes run together count as one in the proof, and noticing them is a tested guess.
 
 **The screen keeps up with your choices.** After any keys and reloads, the catalog is the one for the records last loaded and the sale's current dates, and an open page is the one for the selected feature. The customer's figures are from those records, and it has copies in every edition of the sale. A typed last day is the sale's last whatever the start, and only `l` and `t` change it. That each key makes the change that it names, and that a reload keeps the same customer, are only tested. A change to the files isn't noticed until you press `r` and they load.
 

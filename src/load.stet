@@ -7,6 +7,7 @@ import ./overlap { Hundredths, Percent }
 import ./papers { Copies, Edition, Editions, Paper }
 import ./periods { Day, Period }
 import ./sheet { Landmark, Sheet }
+import ./spellings { Spellings }
 
 // The keys are the `names.key` of each name.
 type PaperIndex = Map<Text, Frozen<Paper>>
@@ -81,6 +82,7 @@ fn read_circulation(text: Str) -> PaperIndex {
   landmark = Landmark { column: "weekday", accepts: is_number }
   var row = Sheet.open("circulation.csv", text, ["paper", "county", "weekday", "sunday"], landmark)
   var index = PaperIndex(), county_spellings = Map<Text, Text>()
+  var paper_names = Spellings.new(:paper), county_names = Spellings.new(:county)
   while row.next() {
     invariant figure_count(index.values()) + 2 * row.rows_left() == 2 * sheet.filled_rows(text)
 
@@ -89,9 +91,13 @@ fn read_circulation(text: Str) -> PaperIndex {
     weekday = read_copies(row, "weekday")
     sunday = read_copies(row, "sunday")
 
+    (paper_key, county_key) = (names.key(name), names.key(spelling))
+    if not index.has(paper_key) { paper_names.add(name, row) }
+    if not county_spellings.has(county_key) { county_names.add(spelling, row) }
+
     // Every paper gets a county's first spelling, so that "LAKE" overlaps "Lake".
-    county = county_spellings.get_or_insert(names.key(spelling), spelling)
-    edit entry = index.get_or_insert_by(names.key(name), () => Frozen.of(Paper.new(name)))
+    county = county_spellings.get_or_insert(county_key, spelling)
+    edit entry = index.get_or_insert_by(paper_key, () => Frozen.of(Paper.new(name)))
     entry.edit_value(paper => {
       paper.weekday.add(county, weekday)
       paper.sunday.add(county, sunday)

@@ -445,9 +445,10 @@ test "a column is the same one however its heading is typed" {
     == "circulation.csv, line 1: two columns have the same name"
 }
 
-test "names that read differently stay apart" {
+test "names that read differently are never taken for one" {
   other = each("St. Mary's Post-Pinon", "St. Marys Post-Piñon", "St. Mary's PostPiñon")
-  expect papers_in("{circulation_header}{samples.tricky_name},A,1,1\n{other},A,1,1").size == 2
+  expect circulation_mistake("{circulation_header}{samples.tricky_name},A,1,1\n{other},A,1,1")
+    .contains("\"{other}\" on line 3 may be the same paper")
 }
 
 test "a mistake in a header is reported with its line, though blank lines come first" {

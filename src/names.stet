@@ -1,4 +1,5 @@
 // When two names are the same. If one county counted as two, an overlap would be hidden.
+import text_search
 import unicode
 
 // Returns the text as it's shown: with nothing invisible, single spaces between its words and none
@@ -34,4 +35,19 @@ fn as_typed(char: Char) -> Char {
     '\u{2010}'..='\u{2014}' => '-'
     else => char
   }
+}
+
+// Returns the words of the name's key, without the spaces and punctuation between them.
+fn words(name: Str) -> List<Text> {
+  folded = key(name)
+  unicode
+    .split_where(folded, char => char.is_space() or unicode.is_punctuation_or_symbol(char))
+    .map(word => "{word}")
+}
+
+// Two names may be the same if they share a rough key. These leave out punctuation, spaces and
+// accents. One keeps `optional_words` too, so that "The Star" matches "TheStar" as well as "Star".
+pub fn rough_keys(name: Str, optional_words: [Str]) -> [Text; 2] {
+  plain = words(name).map(word => text_search.fold(word))
+  [plain.join(""), plain.filter(word => not optional_words.has(word)).join("")]
 }

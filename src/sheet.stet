@@ -110,6 +110,8 @@ pub fn Sheet.required(self, column: Str) -> Text {
   cell
 }
 
+pub fn Sheet.line(self) -> Int { @reader.line }
+
 pub fn Sheet.mistake(self, message: Str) -> Mistake {
   Mistake { file: @file, line: @reader.line, message }
 }
