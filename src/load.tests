@@ -549,3 +549,5 @@ test "a word that may be left out still counts inside a longer word, or in the o
   mistake = circulation_mistake("{circulation_header}{first},1,1\n{second},1,1")
   expect if is_refused { mistake.contains("may be the same") } else { mistake == "no mistake" }
 }
+
+expect papers_in("{circulation_header}Star,Totalan,1,1")[0].weekday.copies_in("Totalan") == 1

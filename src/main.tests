@@ -72,6 +72,16 @@ test "a paper that's spelled in two ways stops it, with both spellings and their
     .contains("line 3: \"{other}\" on line 2 and \"Alder Falls Courier\" on line 3")
 }
 
+test "a row of totals stops it, with its line" {
+  county = each("Total", "GRAND TOTAL", "Subtotal:")
+  io.append_lines("records/circulation.csv", "Harbor City Star,{county},120000,160000\n")
+  Stdin.after(1s, "q")
+  expect main() == 1 and Stdout.out.is_empty()
+  expect Log.lines == [
+    "forsale: circulation.csv, line 17: \"{county}\" looks like a row of totals. Remove the row",
+  ]
+}
+
 test "a missing file is named" {
   io.remove("records/circulation.csv")
   expect main() == 1
