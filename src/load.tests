@@ -551,3 +551,24 @@ test "a word that may be left out still counts inside a longer word, or in the o
 }
 
 expect papers_in("{circulation_header}Star,Totalan,1,1")[0].weekday.copies_in("Totalan") == 1
+
+test "a county is refused as a total exactly when it has such a word, wherever and however typed" {
+  word = each("total", "Totals", "SubTotal")
+  typed = each(samples.retyped(word))
+  (before, after, is_whole_word) = each(
+    ("", "", true),
+    ("Grand ", ":", true),
+    ("Lake/Pine—", " (2026)", true),
+    ("**", "**", true),
+    ("", "an", false),
+    ("Tee", "", false),
+    ("Lake ", "ã", false),
+  )
+  county = "{before}{typed}{after}"
+  mistake = circulation_mistake("{circulation_header}Total News,Lake,1,1\nStar,{county},1,1")
+  expect if is_whole_word {
+    mistake.starts_with("circulation.csv, line 3: ") and mistake.contains("a row of totals")
+  } else {
+    mistake == "no mistake"
+  }
+}
