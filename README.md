@@ -57,9 +57,12 @@ Case and extra spaces don't matter in a name. But circulation.csv is refused, wi
 
 If they're one, spell them alike. If they really are two, add the state or the city: "Lake, IL" and "Lake, IN", or "Baltimore City" and "Baltimore County". Change a paper's name in contracts.csv too.
 
+A county with the whole word "total", "totals" or "subtotal", in any case, is refused as a row of totals. So a real county needs a name without those words.
+
 ### What it can miss
 Each of these loads without a warning, and can get a feature offered to a rival.
 - **Other differences in spelling.** "Saint Louis" and "St. Louis" count as two, as do "Lake" and "Lake, IL", or a name and a typo of it. Their overlap is missed.
+- **Totals under another name.** A row called "All counties", "Sum" or "Subtotals" counts as a county, which makes the paper's shared percentage too low.
 - **Two papers with one name.** Two called "Daily News" in different counties are taken for one paper with the copies of both, so a rival to either can be missed. Give each its own name, such as "Alder Daily News" and "Birch Daily News".
 - **A file that was cut short.** Files have no closing line, so one that stops between rows, or inside its last number, loads as if it were whole. The contracts or copies that were cut off don't count.
 - **Rows between two stray quotes.** A note may have several lines, so telling one from rows that quotes ran together is a guess. It can miss a hidden row that has a mistake of its own, and that contract or those copies then don't count. It can also refuse a rare note, which loads once its lines are joined.

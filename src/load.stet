@@ -93,7 +93,13 @@ fn read_circulation(text: Str) -> PaperIndex {
 
     (paper_key, county_key) = (names.key(name), names.key(spelling))
     if not index.has(paper_key) { paper_names.add(name, row) }
-    if not county_spellings.has(county_key) { county_names.add(spelling, row) }
+    if not county_spellings.has(county_key) {
+      if is_total(spelling) {
+        fail row.mistake("\"{spelling}\" looks like a row of totals. Remove the row")
+      }
+
+      county_names.add(spelling, row)
+    }
 
     // Every paper gets a county's first spelling, so that "LAKE" overlaps "Lake".
     county = county_spellings.get_or_insert(county_key, spelling)
@@ -110,6 +116,11 @@ fn read_circulation(text: Str) -> PaperIndex {
   }
 
   index
+}
+
+// Taken for a county, a total would double a paper's copies and halve its shared percentage.
+fn is_total(county: Str) -> Bool {
+  names.words(county).any(word => word is "total" | "totals" | "subtotal")
 }
 
 // Commas have to separate thousands, so that "1,5" isn't taken for 15.

@@ -554,7 +554,6 @@ expect papers_in("{circulation_header}Star,Totalan,1,1")[0].weekday.copies_in("T
 
 test "a county is refused as a total exactly when it has such a word, wherever and however typed" {
   word = each("total", "Totals", "SubTotal")
-  typed = each(samples.retyped(word))
   (before, after, is_whole_word) = each(
     ("", "", true),
     ("Grand ", ":", true),
@@ -564,7 +563,7 @@ test "a county is refused as a total exactly when it has such a word, wherever a
     ("Tee", "", false),
     ("Lake ", "ã", false),
   )
-  county = "{before}{typed}{after}"
+  county = each(samples.retyped("{before}{word}{after}"))
   mistake = circulation_mistake("{circulation_header}Total News,Lake,1,1\nStar,{county},1,1")
   expect if is_whole_word {
     mistake.starts_with("circulation.csv, line 3: ") and mistake.contains("a row of totals")

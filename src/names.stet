@@ -38,10 +38,11 @@ fn as_typed(char: Char) -> Char {
 }
 
 // Returns the words of the name's key, without the spaces and punctuation between them.
-fn words(name: Str) -> List<Text> {
+pub fn words(name: Str) -> List<Text> {
   folded = key(name)
   unicode
     .split_where(folded, char => char.is_space() or unicode.is_punctuation_or_symbol(char))
+    .filter(word => not word.is_empty())
     .map(word => "{word}")
 }
 
