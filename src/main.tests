@@ -82,6 +82,13 @@ test "a row of totals stops it, with its line" {
   ]
 }
 
+const not_utf8 = "this line isn't UTF-8. Save the file as UTF-8"
+
+test "a file that was saved as Windows-1252 stops it, with the line and what to do" {
+  expect refusal_after_changing("Ledger,Granite", concat(["Ledger,Do", [0xf1], "a Ana"]))
+    == "forsale: circulation.csv, line 7: {not_utf8}"
+}
+
 test "a missing file is named" {
   io.remove("records/circulation.csv")
   expect main() == 1
