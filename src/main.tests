@@ -89,6 +89,17 @@ test "a file that was saved as Windows-1252 stops it, with the line and what to 
     == "forsale: circulation.csv, line 7: {not_utf8}"
 }
 
+test "the first line that isn't UTF-8 is the one that's named, in any file" {
+  name = each("features.csv", "circulation.csv", "contracts.csv")
+  line_break = each("\n", "\r\n")
+  lines_above = each("", "\u{feff}a{line_break}", "ñ,\"é{line_break}\"{line_break}{line_break}")
+  bad: List<u8> = each([0xf1, 'a'], [0xff, 0xfe], [0xe2, 0x80])
+  below: List<u8> = each([], ['\n', 0xf1])
+  io.save("records/{name}", concat([lines_above, each("", "Doña,"), bad, below]))
+  expect main() == 1
+  expect Log.lines == ["forsale: {name}, line {lines_above.lines().size + 1}: {not_utf8}"]
+}
+
 test "a missing file is named" {
   io.remove("records/circulation.csv")
   expect main() == 1

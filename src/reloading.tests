@@ -5,9 +5,13 @@ import server/scenarios { HostProcess }
 import ./main
 import ./samples
 
+fn copy_sample() {
+  for (name, bytes) in samples.files { scenarios.write_file("records/{name}", bytes) }
+}
+
 // Starts the program on a copy of the sample. Call it inside `scenarios.run`.
 fn start_on_sample() -> HostProcess {
-  for (name, bytes) in samples.files { scenarios.write_file("records/{name}", bytes) }
+  copy_sample()
   program = scenarios.start_command("records --start 2027-02-01", has_terminal: true)
   expect press(program, "").contains("Pick a customer")
   program
@@ -25,8 +29,9 @@ fn press(program: HostProcess, keys: Str, size: (Columns, Rows) = (80, 24)) -> T
 type Columns = Int where 20 <= it <= 120
 type Rows = Int where 1 <= it <= 40
 
-fn save_contracts_with(row: Str) {
-  scenarios.write_file("records/contracts.csv", "{samples.text("contracts.csv")}{row}\n")
+// Saves one of the sample's files with a row added.
+fn add_row(name: Str, row: [u8]) {
+  scenarios.write_file("records/{name}", concat([samples.text(name), row]))
 }
 
 const down = "\x1b[B"
@@ -37,7 +42,7 @@ test "a failed reload's warning and mistake stay until the files are corrected" 
   scenarios.run(main.main, autostart: false, () => {
     program = start_on_sample()
     _ = press(program, "\r")
-    save_contracts_with("C-115,The Patient Gardener,Harbor City Star,both,2027-02-30,,both,10")
+    add_row("contracts.csv", "C-115,The Patient Gardener,Harbor City Star,both,2027-02-30,,both,10")
     for (keys, shown) in [
       ("r", "Available 5"),
       (down, "Available 5"),
@@ -52,7 +57,7 @@ test "a failed reload's warning and mistake stay until the files are corrected" 
       expect screen.contains("contracts.csv, line 16: starts should be a date")
     }
 
-    save_contracts_with("C-115,The Patient Gardener,Harbor City Star,both,2027-02-28,,both,10")
+    add_row("contracts.csv", "C-115,The Patient Gardener,Harbor City Star,both,2027-02-28,,both,10")
     reloaded = press(program, "r")
     expect not reloaded.contains(warning) and not reloaded.contains("line 16")
     _ = press(program, escape)
@@ -65,26 +70,36 @@ test "a failed reload's warning and mistake stay until the files are corrected" 
 const presses: [Str] = ["\r", escape, down, "\t", "b", "e", "t", "]", "/the\r", "/quux\r", "n"]
 
 type Step = keys(u8) | question(is_refused: Bool) | reload(Files)
-type Files = good | bad_date | long_cell | missing
+type Files = good | bad_date | long_cell | missing | two_spellings | totals | not_utf8
 
 // Changes the files, and returns the start of the mistake that they now have.
 fn prepare(files: Files) -> Str? {
+  copy_sample()
   match files {
-    :good => {
-      save_contracts_with("")
-      none
-    }
+    :good => none
     :bad_date => {
-      save_contracts_with("C-115,Marmalade,Granite Ledger,both,soon,,none,")
+      add_row("contracts.csv", "C-115,Marmalade,Granite Ledger,both,soon,,none,")
       "contracts.csv, line 16: starts"
     }
     :long_cell => {
-      save_contracts_with("\nC-115,Marmalade,Granite Ledger,{"all ".repeat(900)},2027-01-01,,none,")
+      add_row("contracts.csv", "\nC-115,Marmalade,Granite Ledger,{"all ".repeat(900)},,,none,")
       "contracts.csv, line 17: editions"
     }
     :missing => {
       scenarios.remove_file("records/contracts.csv")
       "\"records/contracts.csv\": no such"
+    }
+    :two_spellings => {
+      add_row("circulation.csv", "Granite Ledger,Alder County,1,1")
+      "circulation.csv, line 17: \"Alder\" on line 2"
+    }
+    :totals => {
+      add_row("circulation.csv", "Granite Ledger,Total,1,1")
+      "circulation.csv, line 17: \"Total\" looks like"
+    }
+    :not_utf8 => {
+      add_row("features.csv", concat(["Se", [0xf1], "or,comic"]))
+      "features.csv, line 14: this line isn't UTF-8"
     }
   }
 }
@@ -94,6 +109,7 @@ test "every screen says whether the last reload failed, whatever the keys and th
   columns: Columns,
   rows: Rows,
 ) with scenarios {
+  set_time_limit(120s)
   scenarios.run(main.main, autostart: false, () => {
     program = start_on_sample()
     size = (columns, rows)
@@ -114,7 +130,7 @@ test "every screen says whether the last reload failed, whatever the keys and th
       }
 
       expect screen.contains("Not reloaded") == (mistake is not none)
-      expect screen.count("contracts.csv") <= if mistake is none { 0 } else { 1 }
+      expect screen.count(".csv") <= if mistake is none { 0 } else { 1 }
       if columns >= 80 and rows >= 24 and mistake is some(start) {
         expect screen.contains(warning) and screen.contains(start)
         expect screen.contains("Pick a customer") or screen.contains("Runs ")
