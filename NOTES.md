@@ -34,5 +34,6 @@ None.
 - A limit has at most two decimals. A percentage on the screen is rounded up to two.
 - A sale's dates carry over to the next customer, and may be in the past.
 - A sale with a typed last day has its length shown in days, and a term from `t` in weeks. After a typed last day, `t` picks the shortest term that's longer than the sale. A last day of 9999-12-31 means no end.
+- A file that isn't UTF-8 is refused with its first such line, before any other mistake in the files.
 - The folder may be a link, but a file in it that links to somewhere outside it is refused.
 - At the start, the first mistake in the files ends the program with exit code 1. On a reload, the earlier records stay in use, and a warning with the latest mistake stays at the top of every screen until a reload succeeds. It takes at most eight rows.

@@ -27,9 +27,9 @@ spec fn figure_count(press: [Frozen<Paper>]) -> Int {
 
 pub fn read_folder(folder: Path) -> Syndicate {
   parse(
-    io.read_text("{folder}/features.csv"),
-    io.read_text("{folder}/circulation.csv"),
-    io.read_text("{folder}/contracts.csv"),
+    sheet.decode("features.csv", io.read("{folder}/features.csv")),
+    sheet.decode("circulation.csv", io.read("{folder}/circulation.csv")),
+    sheet.decode("contracts.csv", io.read("{folder}/contracts.csv")),
   )
 }
 

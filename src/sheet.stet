@@ -10,6 +10,15 @@ pub Mistake is Shown {
   fn text(self) -> Text { "{@file}, line {@line}: {@message}" }
 }
 
+pub fn decode(file: Str, take bytes: List<u8>) -> Text {
+  if bytes.find_invalid_utf8() is some(at) {
+    line = bytes[..at].count(byte => byte == '\n') + 1
+    fail Mistake { file, line, message: "this line isn't UTF-8. Save the file as UTF-8" }
+  }
+
+  bytes.into_text() else panic("every byte was found to be valid")
+}
+
 // A column that every row fills in, with a kind of value that tells a row from a note.
 pub data Landmark { column: Text, accepts: fn(Str) -> Bool }
 
