@@ -59,6 +59,10 @@ try:
     press(terminal, b"\r", b"300 contracts in the way")
     press(terminal, b"e", b"would honor every contract")
     press(terminal, b"\x1b", b"Available 500")
+    press(terminal, b"l2027-09-30\r", b"(242 days)")
+    with open("circulation.csv", "a") as file:
+        file.write("\nPaper 1,Parish 3199,1,1")
+    press(terminal, b"r", b'"County 3199" on line 3201 and "Parish 3199"')
     os.write(terminal, b"q")
     assert program.wait(30) == 0
 finally:
