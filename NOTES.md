@@ -1,17 +1,20 @@
 # Notes
 
 ## Open questions for the owner
-None.
+- The ticket says that a page "shows each contract once". Each row of contracts.csv counts as a contract here, as before, so a reference on two rows that are both in the way has two sections, each with its own dates. Should they be joined?
 
 ## Rules that must always hold
 1. I'm never offered a feature if selling it would break a contract on any day of the sale, even a contract that starts later.
-2. A feature isn't kept from me unless a contract really is in the way, and opening it shows me every such contract.
+2. A feature isn't kept from me unless a contract really is in the way, by its own terms or by my promise, and opening it shows me every such contract.
 3. A promise that covers only Sunday editions never blocks a weekday sale.
 4. Overlap is worked out from whole copies sold. Rounding never decides a sale.
 5. The day that I'm told a feature comes free is the first on which the whole sale could start. If I move the start to that day, it's available, and it isn't for any start in between.
 6. A row in my files that can't be understood is pointed out. It's never skipped, since it could be a promise.
 7. After a reload fails, no screen shows the earlier records without saying so.
 8. A last day that I typed changes only when I change it.
+9. A sale that I record breaks no contract in the files, and none of them breaks its promise, even if a colleague records a sale with this program at the same moment.
+10. Recording adds one whole row that reads back as the sale that I confirmed, or changes nothing. No other row is lost or altered.
+11. The lowest limit that I'm shown makes the feature available, and no lower one does.
 
 ## Other rules
 - In each county, two papers share the smaller of their two sales. Those copies are added up, and compared with all the copies of the paper that holds the promise, one edition at a time. So a metro daily is a rival to a small paper inside its area, while the small paper may be no rival to the metro.
@@ -19,7 +22,14 @@ None.
 - "Soon" is within 90 days of the day that the sale would start.
 - A sale has no end unless the salesperson gives it one, so at first every later contract counts, however far off.
 - There are two editions, weekday and Sunday. Saturday is a weekday.
-- The new sale carries no promise of its own. "Available" doesn't mean that the customer could have the feature exclusively.
+- A sale has no promise until the salesperson gives it a limit. Until then, "Available" doesn't mean that the customer could have the feature exclusively.
+- The sale's promise covers all of its editions. Another paper's contract breaks it by carrying the feature in one of them on any day of the sale, if that paper shares more than the limit of the customer's copies in that edition. What that contract itself promises doesn't matter.
+- The limit stays through changes of editions, dates and customer, reloads, and recording a sale.
+- A sale is judged again on the files as they are when it's recorded, and those become the records on the screen even if it's refused.
+- A reference is refused if it's blank, or if another paper has it on any row, even an expired one. It's compared as names are, and written without extra spaces or invisible characters. A refused reference stays in the prompt, to be corrected.
+- The new row ends as the file's first line does. Its cells aren't marked for spreadsheets, so one may take a reference that starts with = for a formula.
+- Recording waits up to 30 seconds for a colleague's recording to finish, and then says that the file is busy.
+- If the disk fails once the new file is in place, the screen says that the row is there but may not last. If the file can't be read to tell, it says that the sale may have been recorded.
 - Two papers need two names. There's no official list of papers or counties.
 - circulation.csv is refused if two of its counties, or two of its papers, may be one name, as README.md describes. Symbols such as + count as punctuation. "County", "Parish" and "The" count only as whole words, so "Parishville" and "Ville" are two counties. Features aren't compared in this way.
 - A file needs no closing line.
