@@ -22,9 +22,57 @@ pub fn shared_copies(holder: Circulation, other: Circulation) -> Copies {
   claim result == copies_in_common(holder, other)
   claim result <= holder.total
 
+  // A national paper may be compared with thousands of local ones, so go by the shorter list.
+  proof sharing_is_mutual(holder, other)
+  if other.by_county.size < holder.by_county.size {
+    add_up_shared(other, holder)
+  } else {
+    add_up_shared(holder, other)
+  }
+}
+
+fn add_up_shared(one: Circulation, other: Circulation) -> Copies {
+  claim result == copies_in_common(one, other)
+
   var shared = 0
-  for county, copies in holder.by_county { shared += min(copies, other.copies_in(county)) }
+  for county, copies in one.by_county { shared += min(copies, other.copies_in(county)) }
   shared
+}
+
+// Either way round, the sum is over every pair of the two papers' counties that match.
+proof fn sharing_is_mutual(one: Circulation, other: Circulation) {
+  claim copies_in_common(one, other) == copies_in_common(other, one)
+
+  spec rows = one.by_county.entry_list()
+  spec columns = other.by_county.entry_list()
+  prove every row in rows {
+    min(row.value, other.copies_in(row.key)) == columns.sum(column => in_pair(row, column))
+  } by {
+    one_pair_matches(row, other)
+  }
+
+  prove every column in columns {
+    min(column.value, one.copies_in(column.key)) == rows.sum(row => in_pair(row, column))
+  } by {
+    one_pair_matches(column, one)
+  }
+
+  sum_by_rows_or_columns(
+    rows,
+    columns,
+    (row, column) => in_pair(row, column),
+    row => min(row.value, other.by_county.get(row.key) else 0),
+    column => min(column.value, one.by_county.get(column.key) else 0),
+  )
+}
+
+spec fn in_pair(a: MapEntry<Text, Copies>, b: MapEntry<Text, Copies>) -> Int {
+  if a.key == b.key { min(a.value, b.value) } else { 0 }
+}
+
+proof fn one_pair_matches(county: MapEntry<Text, Copies>, paper: Circulation) {
+  claim paper.by_county.entry_list().sum(listed => in_pair(county, listed))
+    == min(county.value, paper.copies_in(county.key))
 }
 
 pub fn exceeds(holder: Circulation, other: Circulation, limit: Percent) -> Bool {

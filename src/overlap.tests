@@ -36,3 +36,9 @@ test "a limit of 0 is passed by one shared copy, and a limit of 100 never is" {
 }
 
 expect not exceeds(selling([]), selling([]), 0)
+
+test "two papers share the same copies, whichever has more counties" {
+  small = selling([("Pine", 200), ("Oak", 9)])
+  large = selling([("Lake", 100), ("Pine", 900), ("Elm", 50)])
+  expect shared_copies(small, large) == 200 and shared_copies(large, small) == 200
+}
