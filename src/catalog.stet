@@ -11,7 +11,7 @@ pub type Kind = comic | column
 pub data Feature { name: Text, kind: Kind, contracts: List<Contract> }
 
 pub spec fn Feature.allows(self, sale: Sale) -> Bool {
-  every contract in @contracts { not sale.breaks(contract) }
+  every contract in @contracts { not sale.clashes_with(contract) }
 }
 
 pub table Status | title: Str {
@@ -25,14 +25,17 @@ pub data Listing {
   feature: Frozen<Feature>,
   status: Status,
   free_from: Day?,            // The first day on which the sale could start, if there is one.
-  obstacles: List<Contract>,  // The contracts that the sale would break.
+  obstacles: List<Contract>,  // The contracts in the way.
 }
 
 pub fn judge(feature: Frozen<Feature>, sale: Sale) -> Listing {
   claim identical(result.feature, feature)
   claim (result.status is :available) == feature.allows(sale)
   claim (result.status is :soon) == (result.free_from is some(day) and 1 <= day - sale.start <= 90)
-  claim identical(result.obstacles, feature.contracts.filter(contract => sale.breaks(contract)))
+  claim identical(
+    result.obstacles,
+    feature.contracts.filter(contract => sale.clashes_with(contract)),
+  )
   claim if result.free_from is some(day) {
     sale.start <= day <= sale.term.latest_start() and feature.allows(Sale { ..sale, start: day })
   }
@@ -58,7 +61,7 @@ pub fn judge(feature: Frozen<Feature>, sale: Sale) -> Listing {
     feature.contracts,
     contract => sale.contested_editions(contract) is not none,
     contract => contract.period.overlaps(sale.period()),
-    contract => sale.breaks(contract),
+    contract => sale.clashes_with(contract),
   )
   obstacles = contested.filter(contract => contract.period.overlaps(sale.period()))
   Listing { feature, status, free_from, obstacles }
@@ -115,6 +118,25 @@ pub proof fn no_rival_runs_it(feature: Frozen<Feature>, sale: Sale, day: Day, ed
   }
 }
 
+// A customer never finds, on any day of its promise, that a rival already had the feature.
+pub proof fn no_rival_has_it(feature: Frozen<Feature>, sale: Sale, day: Day, edition: Edition) {
+  claim every contract in feature.contracts {
+    if judge(feature, sale).status is :available
+        and contract.holder.name != sale.customer.name
+        and contract.period.has(day)
+        and sale.period().has(day)
+        and sale.limit is some(limit)
+        and contract.editions.has(edition)
+        and sale.editions.has(edition) {
+      not overlap.shares_more_than(
+        sale.customer.circulation(edition),
+        contract.holder.circulation(edition),
+        limit,
+      )
+    }
+  }
+}
+
 // Another paper's Sunday promise neither blocks nor delays a weekday sale, wherever it's listed.
 pub proof fn sunday_promise_is_harmless(
   before: Frozen<Feature>,
@@ -128,9 +150,20 @@ pub proof fn sunday_promise_is_harmless(
   require added.holder.name != sale.customer.name
   require added.promise is some(promise) and promise.editions is :sunday
   require sale.editions is :weekday
+  require sale.limit is none or added.editions is :sunday
 
   claim judge(after, sale).free_from == judge(before, sale).free_from
   claim judge(after, sale).status == judge(before, sale).status
+}
+
+// If that paper carries the feature on weekdays too, it may be in the way of the sale's promise,
+// but no more than it would be without its own.
+pub proof fn sunday_promise_adds_nothing(contract: Contract, sale: Sale) {
+  require contract.holder.name != sale.customer.name
+  require contract.promise is some(promise) and promise.editions is :sunday
+  require sale.editions is :weekday
+
+  claim sale.clashes_with(contract) == sale.clashes_with(Contract { ..contract, promise: none })
 }
 
 // A salesperson who moves the start to the day that a feature comes free finds it available, and

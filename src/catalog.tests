@@ -61,22 +61,36 @@ data Deal {
   more_days: Days?,
 }
 
-fn is_broken_on(day: Int, deal: Deal, sold: Editions, figures: Figures) -> Bool {
+data Offer { sold: Editions, limit_quarters: Few? }
+
+// Whether the other paper matches more than so many quarters of the promised paper's copies.
+fn is_rival(figures: Figures, promised: Size, other: Size, edition: Size, quarters: Few) -> Bool {
+  var matched = 0, total = 0
+  for county in 0..2 {
+    for number in 1..=figures[promised][county][edition] {
+      total += 1
+      if number <= figures[other][county][edition] { matched += 1 }
+    }
+  }
+
+  matched * 4 > total * quarters
+}
+
+fn is_broken_on(day: Int, deal: Deal, offer: Offer, figures: Figures) -> Bool {
   if day < deal.first or (deal.more_days is some(more) and day > deal.first + more) { return false }
   for edition, only_other in [Editions.sunday, Editions.weekday] {
-    if sold == only_other { continue }
+    if offer.sold == only_other { continue }
     if deal.holder == 0 {
       if deal.carried != only_other { return true }
-    } else if deal.promised is some(promised) and promised != only_other {
-      var matched = 0, total = 0
-      for county in 0..2 {
-        for number in 1..=figures[deal.holder][county][edition] {
-          total += 1
-          if number <= figures[0][county][edition] { matched += 1 }
-        }
-      }
+      continue
+    }
 
-      if matched * 4 > total * deal.limit_quarters { return true }
+    if deal.promised is some(promised) and promised != only_other {
+      if is_rival(figures, deal.holder, 0, edition, deal.limit_quarters) { return true }
+    }
+
+    if offer.limit_quarters is some(quarters) and deal.carried != only_other {
+      if is_rival(figures, 0, deal.holder, edition, quarters) { return true }
     }
   }
 
@@ -86,7 +100,7 @@ fn is_broken_on(day: Int, deal: Deal, sold: Editions, figures: Figures) -> Bool 
 test "a listing agrees with a day-by-day model" (
   figures: Figures,
   deals: [Deal; 4],
-  sold: Editions,
+  offer: Offer,
   start: Days,
   more_days: Days?,
   is_last_day_typed: Bool,
@@ -110,13 +124,13 @@ test "a listing agrees with a day-by-day model" (
     })
 
     for day in start..=start + (more_days else horizon) {
-      if is_broken_on(day, deal, sold, figures) { in_the_way.push_unique("{number}") }
+      if is_broken_on(day, deal, offer, figures) { in_the_way.push_unique("{number}") }
     }
   }
 
   is_taken = List.filled_by(
     2 * horizon + 1,
-    day => deals.any(deal => is_broken_on(day, deal, sold, figures)),
+    day => deals.any(deal => is_broken_on(day, deal, offer, figures)),
   )
   var free_from: Day? = none
   typed_last = if is_last_day_typed { more_days.map(more => start + more) } else { none }
@@ -131,7 +145,8 @@ test "a listing agrees with a day-by-day model" (
     (none, none) => :endless
   }
 
-  listing = judged(signed, Sale { customer: press[0], editions: sold, start, term })
+  limit = offer.limit_quarters.map(quarters => overlap.Hundredths.units(2_500 * quarters))
+  listing = judged(signed, Sale { customer: press[0], editions: offer.sold, start, term, limit })
   expect listing.obstacles.map(contract => contract.id) == in_the_way
   expect listing.free_from == free_from
   expect (listing.status is :available) == in_the_way.is_empty()

@@ -1,4 +1,4 @@
-// Contracts, and the rule for whether a sale would break one.
+// Contracts, and the rules for whether one is in the way of a sale.
 import ./overlap { Percent }
 import ./papers { Edition, Editions, Paper }
 import ./periods { Day, Period, Term }
@@ -16,9 +16,14 @@ pub data Contract {
   promise: Promise?,
 }
 
-// A sale that's being considered.
-pub data Sale { customer: Frozen<Paper>, editions: Editions, start: Day, term: Term }
-  where start <= term.latest_start()
+// A sale that's being considered. With a `limit`, it has a promise in all of its editions.
+pub data Sale {
+  customer: Frozen<Paper>,
+  editions: Editions,
+  start: Day,
+  term: Term,
+  limit: Percent? = none,
+} where start <= term.latest_start()
 
 pub fn Sale.period(self) -> Period {
   claim every day: Day {
@@ -55,7 +60,25 @@ pub spec fn Sale.breaks(self, contract: Contract) -> Bool {
   }
 }
 
-// Returns why the sale and the contract can't both run in this edition, whatever their dates.
+// Whether the contract, while it runs, breaks the sale's promise in this edition.
+pub spec fn Contract.intrudes_on(self, sale: Sale, edition: Edition) -> Bool {
+  limit = sale.limit else return false
+  @holder.name != sale.customer.name and @editions.has(edition) and match edition {
+    :weekday => overlap.shares_more_than(sale.customer.weekday, @holder.weekday, limit)
+    :sunday => overlap.shares_more_than(sale.customer.sunday, @holder.sunday, limit)
+  }
+}
+
+// Whether the contract is in the way: the sale would break it, or it would break the sale's
+// promise.
+pub spec fn Sale.clashes_with(self, contract: Contract) -> Bool {
+  @breaks(contract)
+    or (contract.period.overlaps(@period()) and any edition: Edition {
+      @editions.has(edition) and contract.intrudes_on(self, edition)
+    })
+}
+
+// Returns why the contract rules out the sale in this edition, whatever their dates.
 pub fn Sale.conflict(self, contract: Contract, edition: Edition) -> Conflict? {
   claim (result is not none) == (@editions.has(edition) and contract.forbids(@customer, edition))
   claim if result is some(conflict) {
@@ -80,17 +103,40 @@ pub fn Sale.conflict(self, contract: Contract, edition: Edition) -> Conflict? {
   if is_rival { :rival(promise.limit) } else { none }
 }
 
+// Returns the sale's limit if the contract would pass it in this edition, whatever their dates.
+pub fn Sale.broken_limit(self, contract: Contract, edition: Edition) -> Percent? {
+  claim (result is not none) == (@editions.has(edition) and contract.intrudes_on(self, edition))
+  claim result is none or result == @limit
+
+  limit = try @limit
+  is_broken = @meets(contract, edition)
+    and overlap.exceeds(@customer.circulation(edition), contract.holder.circulation(edition), limit)
+  if is_broken { limit } else { none }
+}
+
+// Whether the contract has another paper carry the feature in this edition, as the customer would.
+fn Sale.meets(self, contract: Contract, edition: Edition) -> Bool {
+  @editions.has(edition)
+    and contract.editions.has(edition)
+    and contract.holder.name != @customer.name
+}
+
+fn Sale.is_contested(self, contract: Contract, edition: Edition) -> Bool {
+  @conflict(contract, edition) is not none or @broken_limit(contract, edition) is not none
+}
+
 // Returns the editions in which the two can't both run, whatever their dates.
 pub fn Sale.contested_editions(self, contract: Contract) -> Editions? {
   claim every edition: Edition {
     (result is some(contested) and contested.has(edition))
-      == (@editions.has(edition) and contract.forbids(@customer, edition))
+      == (@editions.has(edition)
+        and (contract.forbids(@customer, edition) or contract.intrudes_on(self, edition)))
   }
 
-  match (@conflict(contract, :weekday), @conflict(contract, :sunday)) {
-    (some(_), some(_)) => :both
-    (some(_), none) => :weekday
-    (none, some(_)) => :sunday
-    (none, none) => none
+  match (@is_contested(contract, :weekday), @is_contested(contract, :sunday)) {
+    (true, true) => :both
+    (true, false) => :weekday
+    (false, true) => :sunday
+    (false, false) => none
   }
 }

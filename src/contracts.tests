@@ -31,3 +31,28 @@ test "a paper can add an edition despite its own promise, but can't buy one twic
   expect sale.conflict(own, :weekday) == :already_carried
   expect sale.conflict(own, :sunday) is none
 }
+
+// The Star shares 50% of this Bugle's weekday copies, and 25% of its Sunday ones.
+fn contested_by_carrier(carried: Editions, sold: Editions, limit: Percent) -> Editions? {
+  customer = paper("Bugle", [("Lake", 500, 600), ("Pine", 500, 1_800)])
+  sale = Sale { ..sale_to_bugle(), customer, editions: sold, limit }
+  sale.contested_editions(Contract { ..star_exclusive(0, 9), editions: carried, promise: none })
+}
+
+test "the sale's promise is judged by the customer's copies, one edition at a time" {
+  expect contested_by_carrier(:both, :both, 24.99) == :both
+  expect contested_by_carrier(:both, :both, 25) == :weekday
+  expect contested_by_carrier(:both, :both, 50) is none
+}
+
+test "the sale's promise is only broken in an edition that both papers would carry" {
+  expect contested_by_carrier(:sunday, :weekday, 0) is none
+  expect contested_by_carrier(:weekday, :sunday, 0) is none
+  expect contested_by_carrier(:sunday, :both, 0) == :sunday
+}
+
+test "a customer's own contract never breaks the promise to it" {
+  own = star_exclusive(0, 9)
+  sale = Sale { ..sale_to_bugle(), customer: own.holder, limit: 0 }
+  expect sale.broken_limit(own, each(Edition.all)) is none
+}

@@ -2,7 +2,7 @@
 // way.
 import ./catalog { Listing, Status }
 import ./contracts { Contract, Sale }
-import ./overlap { Percent }
+import ./overlap
 import ./papers { Circulation, Copies, Edition }
 import ./periods { day_text }
 import ./wording
@@ -11,6 +11,7 @@ pub type Line =
   | verdict(Status, Text)
   | heading(Text)
   | sentence(Text)
+  | broken_promise(Text)  // The contract would break the sale's own promise.
   | county_header
   | county(name: Text, holder: Copies, customer: Copies, shared: Copies)
   | blank
@@ -75,46 +76,53 @@ fn title(contract: Contract) -> Text { "{contract.holder.name}, contract {contra
 
 // Says why the contract is in the way in this edition, or nothing if it isn't.
 fn reason(contract: Contract, sale: Sale, edition: Edition) -> List<Line> {
-  spec is_in_way = sale.editions.has(edition) and contract.forbids(sale.customer, edition)
-  claim result.is_empty() == not is_in_way
+  spec is_forbidden = sale.editions.has(edition) and contract.forbids(sale.customer, edition)
+  spec is_intruded_on = sale.editions.has(edition) and contract.intrudes_on(sale, edition)
+  claim result.is_empty() == not (is_forbidden or is_intruded_on)
   claim result.count(line => line is :heading(_)) == 0
-  claim if is_in_way and contract.holder.name != sale.customer.name {
+  claim result.any(line => line is :sentence(_)) == is_forbidden
+  claim result.any(line => line is :broken_promise(_)) == is_intruded_on
+  claim if (is_forbidden or is_intruded_on) and contract.holder.name != sale.customer.name {
     lists_counties(result, contract.holder.circulation(edition), sale.customer.circulation(edition))
   }
 
-  conflict = sale.conflict(contract, edition) else return []
-  match conflict {
-    :already_carried => [
-      :sentence("The customer has already bought it for its {edition.title} edition."),
-    ]
-    :rival(limit) => {
-      holder = contract.holder.circulation(edition)
-      rivalry(edition, holder, sale.customer.circulation(edition), limit)
+  holder = contract.holder.circulation(edition)
+  customer = sale.customer.circulation(edition)
+  var lines = List<Line>()
+  match sale.conflict(contract, edition) {
+    some(:already_carried) =>
+      return [:sentence("The customer has already bought it for its {edition.title} edition.")]
+    some(:rival(limit)) => {
+      share = share_text(edition, holder, customer, "its")
+      lines.push(:sentence("Shares {share} (limit {wording.percent(limit)})."))
     }
+    none => {}
   }
+
+  if sale.broken_limit(contract, edition) is some(limit) {
+    broken = "Breaks your promise to the customer (your limit {wording.percent(limit)}):"
+    share = share_text(edition, customer, holder, "the customer's")
+    lines.push(:broken_promise("{broken}\nit shares {share}."))
+  }
+
+  if lines.is_empty() { lines } else { lines + county_table(holder, customer) }
 }
 
-fn rivalry(
-  edition: Edition,
-  holder: Circulation,
-  customer: Circulation,
-  limit: Percent,
-) -> List<Line> {
-  claim lists_counties(result, holder, customer)
-  claim result.count(line => line is :heading(_)) == 0
+// Gives the shared copies as a share of those of the paper that has the promise.
+fn share_text(edition: Edition, promised: Circulation, other: Circulation, whose: Str) -> Text {
+  shared = overlap.shared_copies(promised, other)
+  share = wording.percent(overlap.shown_percent(shared, promised.total))
+  "{shared.with_commas()} of {whose} {promised.total.with_commas()} {edition.title} copies: {share}"
+}
 
-  shared = overlap.shared_copies(holder, customer)
-  copies = "{shared.with_commas()} of its {holder.total.with_commas()} {edition.title} copies"
-  share = percent_text(overlap.shown_percent(shared, holder.total))
-  var lines: List<Line> = [
-    :sentence("Shares {copies}: {share} (limit {percent_text(limit)})."),
-    :county_header,
-  ]
+fn county_table(holder: Circulation, customer: Circulation) -> List<Line> {
+  claim lists_counties(result, holder, customer)
+  claim every line in result { line is :county_header | :county(_, _, _, _) }
+
+  var lines: List<Line> = [:county_header]
   for county in overlap.shared_counties(holder, customer) {
     lines.push(:county(county.name, county.holder_copies, county.other_copies, county.shared()))
   }
 
   lines
 }
-
-fn percent_text(percent: Percent) -> Text { "{percent.text().without_trailing_zeros()}%" }

@@ -43,3 +43,20 @@ test "two rows of one contract are each shown, with their own edition and limit"
     :county("Lake", 2_000, 600, 600),
   ]
 }
+
+test "a contract is shown once, with its own promise and the sale's" {
+  signed = Contract { ..star_exclusive(0, 9), promise: Promise { editions: :sunday, limit: 20 } }
+  broken = "Breaks your promise to the customer (your limit 12.5%):\nit shares"
+  expect page([signed], Sale { ..sale_to_bugle(), limit: 12.5 })[1..] == [
+    :blank,
+    :heading("Star, contract S-0"),
+    :sentence("Runs 1970-01-01 to 1970-01-10."),
+    :broken_promise("{broken} 500 of the customer's 500 weekday copies: 100%."),
+    :county_header,
+    :county("Lake", 1_000, 500, 500),
+    :sentence("Shares 600 of its 2,000 Sunday copies: 30% (limit 20%)."),
+    :broken_promise("{broken} 600 of the customer's 600 Sunday copies: 100%."),
+    :county_header,
+    :county("Lake", 2_000, 600, 600),
+  ]
+}

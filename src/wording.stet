@@ -1,7 +1,10 @@
 // The phrases that describe a sale, and what's in its way.
 import ./catalog { Listing }
 import ./contracts { Sale }
+import ./overlap { Percent }
 import ./periods { Period, day_text }
+
+pub fn percent(share: Percent) -> Text { "{share.text().without_trailing_zeros()}%" }
 
 pub fn dates(period: Period) -> Text {
   if period.is_endless() { return "from {day_text(period.first)}, with no end" }

@@ -13,7 +13,7 @@ fn draw(line: Line) {
   match line {
     :verdict(status, text) => ui.text(text, style: styles.of_status(status))
     :heading(text) => ui.text(text, style: styles.strong)
-    :sentence(text) => ui.text(text)
+    :sentence(text) | :broken_promise(text) => ui.text(text)
     :county_header =>
       indented(() => styles.figures_row("County", ["Holder", "Customer", "Shared"], styles.muted))
     :county(name, holder, customer, shared) =>
