@@ -4,6 +4,7 @@ import ./contracts { Sale }
 import ./explanation { Line }
 import ./load { Syndicate }
 import ./names
+import ./overlap { Percent }
 import ./papers { Editions }
 import ./periods { Day, DayCount, Term }
 
@@ -35,6 +36,7 @@ fn Visit.select(edit self, row: Size) {
 pub table Question | title: Str              | hint: Str {
   first_day        | "First day of the sale" | "YYYY-MM-DD"
   last_day         | "Last day of the sale"  | "YYYY-MM-DD, or nothing for no end"
+  limit            | "Limit to promise"      | "A percentage, or nothing for no promise"
   name_part        | "Find"                  | "Part of a name"
 }
 
@@ -48,9 +50,10 @@ pub type App {
   pub readonly syndicate: Frozen<Syndicate>,
   // Why the last reload failed, if it did. The records are then older than the files.
   pub readonly reload_mistake: Text? = none,
-  // The dates that the next customer's sale begins with.
+  // The dates and the promise that the next customer's sale begins with.
   pub readonly start: Day,
   pub readonly term: Term = :endless,
+  pub readonly limit: Percent? = none,
   pub paper_row: Size = 0,
   pub readonly visit: Visit? = none,
   pub prompt: Prompt? = none,
@@ -59,11 +62,12 @@ pub type App {
 }
   claim @start <= @term.latest_start()
 
-  // The catalog is never left over from earlier records or other dates.
+  // The catalog is never left over from earlier records, other dates or another promise.
   claim if @visit is some(visit) {
     identical(visit.catalog.value, Catalog.new(@syndicate.features, visit.catalog.sale))
       and visit.catalog.sale.start == @start
       and visit.catalog.sale.term == @term
+      and visit.catalog.sale.limit == @limit
   }
   claim if @visit is some(visit) { can_be_judged(visit.catalog.sale, @syndicate) }
 
@@ -72,6 +76,9 @@ pub type App {
 
   // The term, and so a typed last day, changes only when the salesperson gives another.
   claim every pub method except [next_term, submit] { @term == old @term }
+
+  // So does the promise.
+  claim every pub method except [submit] { @limit == old @limit }
 
 // Whether the customer's figures are those on record, and it has copies in each edition of the
 // sale.
@@ -91,7 +98,7 @@ pub fn App.pick_customer(edit self) {
     return
   }
 
-  sale = Sale { customer, editions, start: @start, term: @term }
+  sale = Sale { customer, editions, start: @start, term: @term, limit: @limit }
   @visit = Visit { catalog: Frozen.of(Catalog.new(@syndicate.features, sale)) }
 }
 
@@ -207,6 +214,7 @@ pub fn App.ask(edit self, question: Question) { @prompt = Prompt { question } }
 // An answer that's refused stays in the prompt, to be corrected.
 pub fn App.submit(edit self) {
   claim @term == old @term or (old self).prompt?.question == :last_day
+  claim @limit == old @limit or (old self).prompt?.question == :limit
 
   prompt = @prompt else return
   answer = copy prompt.typed.trim()
@@ -215,6 +223,7 @@ pub fn App.submit(edit self) {
     :first_day => @set_dates(typed_day(answer), @term)
     :last_day =>
       @set_end(if answer.is_empty() { periods.end_of_calendar } else { typed_day(answer) })
+    :limit => @set_limit(typed_limit(answer))
   } catch refusal {
     @notice = refusal.message
     return
@@ -236,6 +245,19 @@ fn App.set_end(edit self, last: Day) {
   }
 
   @set_dates(@start, if last == periods.end_of_calendar { :endless } else { :until(last) })
+}
+
+fn typed_limit(answer: Str) -> Percent? {
+  cell = names.tidy(answer)
+  if cell.is_empty() { return none }
+  limit = load.parse_limit(cell) else fail Refusal { message: "Type {load.limit_form}." }
+  limit
+}
+
+fn App.set_limit(edit self, limit: Percent?) {
+  edit visit = @visit else return
+  visit.revise(@syndicate, Sale { ..visit.catalog.sale, limit })
+  @limit = limit
 }
 
 fn App.find(edit self, wanted: Str) {

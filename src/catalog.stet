@@ -77,6 +77,13 @@ proof fn filter_twice<T: Exact>(
   claim identical(items.filter(first).filter(second), items.filter(both))
 }
 
+// Whether it's only the sale's promise that keeps the feature from being available.
+pub fn Listing.is_kept_by_promise(self, sale: Sale) -> Bool {
+  unpromised = Sale { ..sale, limit: none }
+  @status is not :available
+    and @obstacles.all(contract => unpromised.contested_editions(contract) is none)
+}
+
 // The features as they stand for one sale.
 pub type Catalog { pub readonly sale: Sale, pub readonly listings: List<Listing> }
   // No listing is left over from a sale with other terms.
@@ -172,6 +179,12 @@ pub proof fn free_day_is_first_available(feature: Frozen<Feature>, sale: Sale, s
   claim if judge(feature, sale).free_from is some(free) and sale.start <= start <= free {
     (judge(feature, Sale { ..sale, start }).status is :available) == (start == free)
   }
+}
+
+// The promise is blamed exactly when dropping it would make the feature available.
+pub proof fn promise_is_rightly_blamed(feature: Frozen<Feature>, sale: Sale) {
+  claim judge(feature, sale).is_kept_by_promise(sale)
+    == (not feature.allows(sale) and feature.allows(Sale { ..sale, limit: none }))
 }
 
 // A salesperson is never refused a feature with no contract to show for it.

@@ -193,13 +193,13 @@ fn read_promise(row: Sheet, holder: Paper) -> Promise? {
     }
   }
 
-  Promise { editions, limit: read_limit(row) }
+  limit = parse_limit(row.cell("limit")) else fail row.wrong_cell("limit", limit_form)
+  Promise { editions, limit }
 }
 
-fn read_limit(row: Sheet) -> Percent {
-  if Hundredths.read(row.cell("limit").trim_suffix("%")) is some(limit) and 0 <= limit <= 100 {
-    return limit
-  }
+pub const limit_form = "a percentage from 0 to 100, with at most two decimals"
 
-  fail row.wrong_cell("limit", "a percentage from 0 to 100, with at most two decimals")
+pub fn parse_limit(cell: Str) -> Percent? {
+  limit = try Hundredths.read(cell.trim_suffix("%"))
+  if 0 <= limit <= 100 { limit } else { none }
 }

@@ -25,15 +25,23 @@ pub fn sale_dates(sale: Sale) -> Text {
   "{dates(sale.period())} ({length})"
 }
 
+pub fn promise(sale: Sale) -> Text {
+  limit = sale.limit else return "none"
+  "exclusive, with a limit of {percent(limit)}"
+}
+
 // A few words for a listing's row in the catalog.
 pub fn summary(listing: Listing, sale: Sale) -> Text {
+  is_promise = listing.is_kept_by_promise(sale)
   if listing.status is :soon and listing.free_from is some(day) {
-    return "Free from {day_text(day)}"
+    return "Free from {day_text(day)}{if is_promise { " (your promise)" } else { "" }}"
   }
 
   first = listing.obstacles.min_by(contract => contract.period.first) else return ""
   who: Text = if first.holder.name == sale.customer.name {
     "Already bought"
+  } else if is_promise {
+    "Only your promise: {first.holder.name}"
   } else {
     first.holder.name
   }
