@@ -1,6 +1,6 @@
 // Divides the features into those that are available, soon to be free, and blocked.
 import ./contracts { Contract, Sale }
-import ./overlap
+import ./overlap { Percent }
 import ./papers { Edition }
 import ./periods { Day }
 
@@ -82,6 +82,26 @@ pub fn Listing.is_kept_by_promise(self, sale: Sale) -> Bool {
   unpromised = Sale { ..sale, limit: none }
   @status is not :available
     and @obstacles.all(contract => unpromised.contested_editions(contract) is none)
+}
+
+// Returns the lowest limit with which the feature is available, whatever limit the sale has now.
+pub fn lowest_limit(feature: Frozen<Feature>, sale: Sale) -> Percent? {
+  claim (result is not none) == feature.allows(Sale { ..sale, limit: none })
+  claim if result is some(lowest) {
+    every limit: Percent { feature.allows(Sale { ..sale, limit }) == (limit >= lowest) }
+  }
+
+  if judge(feature, Sale { ..sale, limit: none }).status is not :available { return none }
+
+  var lowest: Percent = 0
+  for contract in feature.contracts {
+    if contract.period.overlaps(sale.period()) {
+      lowest = max(lowest, sale.lowest_limit(contract, :weekday))
+      lowest = max(lowest, sale.lowest_limit(contract, :sunday))
+    }
+  }
+
+  lowest
 }
 
 // The features as they stand for one sale.

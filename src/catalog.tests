@@ -152,3 +152,17 @@ test "a listing agrees with a day-by-day model" (
   expect (listing.status is :available) == in_the_way.is_empty()
   expect (listing.status is :blocked) == (not (free_from is some(day) and day <= start + 90))
 }
+
+test "the lowest limit counts one copy in ten million, and no carrier outside the sale's dates" {
+  customer = paper("Bugle", [("Lake", 10_000_000, 1)])
+  signed = [(1_250_001, 9), (9_000_000, 10)].map(((copies, first)) => Contract {
+    ..star_exclusive(first, 99),
+    holder: paper("Star", [("Lake", copies, 0)]),
+    promise: none,
+  })
+
+  feature = Frozen.of(Feature { name: "Strip", kind: :comic, contracts: signed })
+  (days, lowest) = each((9, 0), (10, 1_251), (11, 9_000))
+  expect lowest_limit(feature, Sale { ..sale_to_bugle(), customer, term: :days(days) })
+    == overlap.Hundredths.units(lowest)
+}

@@ -114,6 +114,19 @@ pub fn Sale.broken_limit(self, contract: Contract, edition: Edition) -> Percent?
   if is_broken { limit } else { none }
 }
 
+// Returns the lowest limit that the contract wouldn't pass in this edition, whatever their dates.
+pub fn Sale.lowest_limit(self, contract: Contract, edition: Edition) -> Percent {
+  claim every limit: Percent {
+    (limit < result)
+      == (@editions.has(edition) and contract.intrudes_on(Sale { ..self, limit }, edition))
+  }
+
+  customer = @customer.circulation(edition)
+  if not @meets(contract, edition) { return 0 }
+  shared = overlap.shared_copies(customer, contract.holder.circulation(edition))
+  if shared == 0 { 0 } else { overlap.shown_percent(shared, customer.total) }
+}
+
 // Whether the contract has another paper carry the feature in this edition, as the customer would.
 fn Sale.meets(self, contract: Contract, edition: Edition) -> Bool {
   @editions.has(edition)

@@ -2,13 +2,14 @@
 // way.
 import ./catalog { Listing, Status }
 import ./contracts { Contract, Sale }
-import ./overlap
+import ./overlap { Percent }
 import ./papers { Circulation, Copies, Edition }
 import ./periods { day_text }
 import ./wording
 
 pub type Line =
   | verdict(Status, Text)
+  | lowest_limit(Percent)
   | heading(Text)
   | sentence(Text)
   | broken_promise(Text)  // The contract would break the sale's own promise.
@@ -32,10 +33,15 @@ pub fn explain(listing: Listing, sale: Sale) -> List<Line> {
   claim result[0] is :verdict(status, _) and status == listing.status
   claim result.count(line => line is :heading(_)) == listing.obstacles.size
 
-  // After the verdict, the page is every contract's section, whole and in order of their starts.
-  claim result[1..] == by_start(listing.obstacles).flat_map(contract => section(contract, sale))
+  spec lowest = catalog.lowest_limit(listing.feature, sale)
+  claim if lowest is some(limit) { result[1] == :lowest_limit(limit) }
+
+  // After those, the page is every contract's section, whole and in order of their starts.
+  claim result[(if lowest is none { 1 } else { 2 })..]
+    == by_start(listing.obstacles).flat_map(contract => section(contract, sale))
 
   var lines: List<Line> = [:verdict(listing.status, verdict(listing, sale))]
+  if catalog.lowest_limit(listing.feature, sale) is some(limit) { lines.push(:lowest_limit(limit)) }
   lines.append(by_start(listing.obstacles).flat_map(contract => section(contract, sale)))
   lines
 }

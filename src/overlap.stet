@@ -81,7 +81,7 @@ pub fn exceeds(holder: Circulation, other: Circulation, limit: Percent) -> Bool 
   i128(shared_copies(holder, other)) * units_in_whole > i128(holder.total) * limit.units
 }
 
-// This is only for display. It rounds up, so that a share that's over a limit never looks equal to
+// This never decides a sale. It rounds up, so that a share that's over a limit never looks equal to
 // that limit.
 pub fn shown_percent(shared: Copies, total: Copies) -> Percent {
   require shared <= total and total > 0

@@ -2,7 +2,9 @@
 import extra/tui
 import ./app { Prompt }
 import ./load
+import ./overlap
 import ./periods
+import ./wording
 import ./samples
 import ./catalog
 
@@ -679,4 +681,42 @@ test "the promise stays through a reload and other dates, and counts in the free
     ("tf2027-04-02\r", "Soon free The Patient Gardener column Free from 2027-07-01 (your promise)"),
   )
   expect screen_with_june_carrier(keys).contains(shown)
+}
+
+const lowest_is = "The lowest limit that you could promise is "
+
+test "a page gives the lowest limit, whether or not one is set" {
+  (keys, lowest) = each(
+    ("/odile", "100%"),
+    ("/dollars", "8.17%"),
+    ("e/marm", "83.68%"),
+    ("e/second", "0%"),
+    ("/hood", "0%"),
+  )
+  promise = each("", "x20\r", "x0\r")
+  expect screen_after("\r{promise}{keys}\r\r").contains("{lowest_is}{lowest}.")
+}
+
+test "the lowest limit is for the sale's own dates" {
+  expect screen_with_june_carrier("\r").contains("{lowest_is}22.45%.")
+  expect screen_with_june_carrier("\rt").contains("{lowest_is}0%.")
+}
+
+test "the limit on the screen is the lowest that can be typed, for every sample customer and feature" {
+  var app = app_with(samples.syndicate())
+  app.paper_row = each(0..6)
+  app.pick_customer()
+  for _ in 0..each(0..3) { app.next_editions() }
+  for row in 0..app.syndicate.features.size {
+    app.select_feature(row)
+    page = tidy(frame_after("\r", app).text())
+    expect page.contains(lowest_is) == page.contains("Available: this sale")
+    (_, some(rest)) = page.cut_text(lowest_is) else continue
+    lowest = load.parse_limit(rest.cut('%').0) else panic("that isn't a limit")
+    for units in max(lowest.units - 1, 0)..=lowest.units {
+      typed = wording.percent(overlap.Hundredths.units(units))
+      screen = frame_after("\rx{typed}\r", app).text()
+      expect screen.contains("Available: this sale") == (units == lowest.units)
+    }
+  }
 }

@@ -1,6 +1,7 @@
 // An opened feature.
 import extra/term_ui as ui
 import ../explanation { Line }
+import ../wording
 import ./styles
 
 pub fn show(name: Str, lines: [Line]) {
@@ -12,6 +13,8 @@ pub fn show(name: Str, lines: [Line]) {
 fn draw(line: Line) {
   match line {
     :verdict(status, text) => ui.text(text, style: styles.of_status(status))
+    :lowest_limit(limit) =>
+      ui.text("The lowest limit that you could promise is {wording.percent(limit)}.")
     :heading(text) => ui.text(text, style: styles.strong)
     :sentence(text) | :broken_promise(text) => ui.text(text)
     :county_header =>
