@@ -126,7 +126,7 @@ fn Visit.revise(edit self, syndicate: Syndicate, sale: Sale) {
   revised = Catalog.new(syndicate.features, sale)
   same_feature = if @catalog.listings.get(@row) is some(selected) {
     revised.listings.find_where(
-      listing => is_same_name(listing.feature.name, selected.feature.name)
+      listing => names.are_same(listing.feature.name, selected.feature.name)
     )
   } else {
     none
@@ -140,8 +140,6 @@ fn Visit.revise(edit self, syndicate: Syndicate, sale: Sale) {
     if was_open { @open() }
   }
 }
-
-fn is_same_name(a: Str, b: Str) -> Bool { names.key(a) == names.key(b) }
 
 fn App.change_sale(edit self, editions: Editions, start: Day, term: Term) {
   proved require if @visit is some(visit) { visit.catalog.sale.customer.prints(editions) }
@@ -297,7 +295,7 @@ pub fn App.reload(edit self, take syndicate: Syndicate) {
   claim @reload_mistake is none
 
   same_paper = if @syndicate.papers.get(@paper_row) is some(selected) {
-    syndicate.papers.find_where(paper => is_same_name(paper.name, selected.name))
+    syndicate.papers.find_where(paper => names.are_same(paper.name, selected.name))
   } else {
     none
   }

@@ -25,13 +25,20 @@ spec fn figure_count(press: [Frozen<Paper>]) -> Int {
   press.sum(paper => paper.weekday.by_county.size + paper.sunday.by_county.size)
 }
 
-pub fn read_folder(folder: Path) -> Syndicate {
-  parse(
-    sheet.decode("features.csv", io.read("{folder}/features.csv")),
-    sheet.decode("circulation.csv", io.read("{folder}/circulation.csv")),
-    sheet.decode("contracts.csv", io.read("{folder}/contracts.csv")),
-  )
+// What the three files hold.
+pub data Files { features: Text, circulation: Text, contracts: Text }
+
+pub fn read_files(folder: Path) -> Files {
+  Files {
+    features: sheet.decode("features.csv", io.read("{folder}/features.csv")),
+    circulation: sheet.decode("circulation.csv", io.read("{folder}/circulation.csv")),
+    contracts: sheet.decode("contracts.csv", io.read("{folder}/contracts.csv")),
+  }
 }
+
+pub fn Files.records(self) -> Syndicate { parse(@features, @circulation, @contracts) }
+
+pub fn read_folder(folder: Path) -> Syndicate { read_files(folder).records() }
 
 pub fn parse(features_csv: Str, circulation_csv: Str, contracts_csv: Str) -> Syndicate {
   // A row that isn't reported as a mistake is kept: there are as many records as rows.

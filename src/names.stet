@@ -28,6 +28,8 @@ pub fn key(name: Str) -> Text {
   plain
 }
 
+pub fn are_same(a: Str, b: Str) -> Bool { key(a) == key(b) }
+
 // Autocorrect and typesetting put these in for a keyboard's apostrophe and hyphen.
 fn as_typed(char: Char) -> Char {
   match char {

@@ -1,6 +1,6 @@
 // Small records for the tests to share.
 import ./contracts { Contract, Promise, Sale }
-import ./load { Syndicate }
+import ./load { Files, Syndicate }
 import ./papers { Copies, Paper }
 import ./periods { Day, Period }
 
@@ -37,9 +37,15 @@ pub fn text(name: Str) -> Text {
   bytes.utf8() else panic("the sample isn't UTF-8")
 }
 
-pub fn syndicate() -> Syndicate {
-  load.parse(text("features.csv"), text("circulation.csv"), text("contracts.csv"))
+pub fn texts() -> Files {
+  Files {
+    features: text("features.csv"),
+    circulation: text("circulation.csv"),
+    contracts: text("contracts.csv"),
+  }
 }
+
+pub fn syndicate() -> Syndicate { texts().records() }
 
 // A spreadsheet shows none of these: control characters, a soft hyphen, zero-width characters,
 // marks of direction, and what's left of a pasted picture.

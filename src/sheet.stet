@@ -1,4 +1,4 @@
-// Reads the rows of a CSV file that someone keeps in a spreadsheet.
+// Reads the rows of a CSV file that someone keeps in a spreadsheet, and adds one.
 import csv
 import unicode
 import ./names
@@ -127,4 +127,34 @@ pub fn Sheet.mistake(self, message: Str) -> Mistake {
 
 pub fn Sheet.wrong_cell(self, column: Str, expected: Str) -> Mistake {
   @mistake("{column} should be {expected}, not \"{@cell(column)}\"")
+}
+
+// Adds a row to a file that has been read without a mistake. `cells` has each cell by its column,
+// and other columns are left blank.
+pub fn with_row(text: Str, cells: Map<Text, Text>) -> Text {
+  claim result.bytes.starts_with(text.bytes)
+
+  reader = csv.named_reader(text, ',') catch _ { panic("the file has been read") }
+  ending = line_ending(text)
+  var added: Text = if text.ends_with("\n") { "" } else { ending.text() }
+  csv.add_exact_row(
+    edit added,
+    reader.names.map(name => cells.get(names.key(name)) else ""),
+    ',',
+    ending,
+  )
+  text + added
+}
+
+// A line break inside quotes doesn't count, since a spreadsheet writes those as LF in any file.
+fn line_ending(text: Str) -> csv.LineEnding {
+  var is_quoted = false
+  for at, byte in text.bytes {
+    if byte == '"' { is_quoted = not is_quoted }
+    if byte == '\n' and not is_quoted {
+      return if text.bytes[..at].ends_with("\r") { :crlf } else { :lf }
+    }
+  }
+
+  :lf
 }

@@ -1,0 +1,104 @@
+import ./overlap { Percent }
+import ./papers { Editions }
+import ./periods { Day, Term }
+import ./samples
+
+// An order for the Courier, from 2027-02-01 with no end.
+fn order_of(feature: Str, reference: Str = "C-115") -> Order {
+  customer = samples.syndicate().papers[0]
+  Order {
+    reference,
+    feature,
+    sale: Sale { customer, editions: :both, start: 20_850, term: :endless },
+  }
+}
+
+fn approve_in(files: Files, order: Order) -> Approval { order.approve(files.records()) }
+
+fn row_for(order: Order) -> Text {
+  files = samples.texts()
+  approve_in(files, order).enter(files, files.records()).contracts[files.contracts.size..]
+}
+
+test "a row has the sale's terms, as a person would type them" {
+  order = order_of("Under the Hood")
+  expect row_for(order) == "C-115,Under the Hood,Alder Falls Courier,both,2027-02-01,,none,\n"
+
+  limit = each("0", "0.01", "12.5", "100")
+  sale = Sale { ..order.sale, editions: :sunday, term: :days(7), limit: load.parse_limit(limit) }
+  expect row_for(Order { ..order, sale })
+    == "C-115,Under the Hood,Alder Falls Courier,sunday,2027-02-01,2027-02-07,sunday,{limit}\n"
+}
+
+test "another paper's reference is refused, however it's typed, even if its contract has ended" {
+  reference = each(samples.retyped(each("c-101", "C-114")))
+  expect row_for(order_of("The Patient Gardener", reference)) fails Refusal.reference_taken(
+    "Harbor City Star"
+  )
+}
+
+test "the customer's own reference can be used again, unless another paper has it too" {
+  order = order_of("Under the Hood", "C-110")
+  expect row_for(order).starts_with("C-110,")
+
+  var files = samples.texts()
+  files.contracts.add("C-110,Night Shift,Granite Ledger,both,2020-01-01,,none,")
+  expect approve_in(files, order) fails Refusal.reference_taken("Granite Ledger")
+}
+
+test "an order is judged by the figures on record now, and not those that it was made with" {
+  var files = samples.texts(), order = order_of("Dollars and Sense")
+  order.sale.limit = 8.17
+  _ = approve_in(files, order)
+  files.circulation = files.circulation.replace("Courier,Alder,18000", "Courier,Alder,17000")
+  expect approve_in(files, order) fails Refusal.not_available
+}
+
+test "an order is refused if its feature, its customer or one of its editions is gone" {
+  order = order_of("Strip")
+  (feature, figures, refusal) = each(
+    ("Other", "Alder Falls Courier,Alder,1,1", Refusal.no_feature),
+    ("Strip", "Star,Alder,1,1", Refusal.no_copies),
+    ("Strip", "Alder Falls Courier,Alder,1,0", Refusal.no_copies),
+  )
+  _ = approve_in(files_with(feature, figures), order) catch e {
+    expect e is Refusal(reason) and reason == refusal
+    return
+  }
+
+  panic("it was approved")
+}
+
+fn files_with(feature: Str, figures: Str) -> Files {
+  Files {
+    features: "feature,kind\n{feature},comic",
+    circulation: "paper,county,weekday,sunday\n{figures}",
+    contracts: "limit,exclusive,ends,starts,editions,paper,feature,contract",
+  }
+}
+
+test "any reference and terms read back, whatever the names have in them" (
+  typed: Text,
+  editions: Editions,
+  start: Day,
+  term: Term,
+  limit: Percent?,
+) {
+  reference = names.tidy(typed)
+  if reference.is_empty() or start > term.latest_start() { return }
+
+  files = files_with(`"=Say ""Hi"", Piñon"`, `"Star, The",Lake,1,1`)
+  before = files.records()
+  sale = Sale { customer: before.papers[0], editions, start, term, limit }
+  order = Order { reference, feature: `=SAY "HI", PIÑON`, sale }
+  contracts = order.approve(before).enter(files, before).contracts
+  expect Files { ..files, contracts }.records().features[0].contracts == [
+    Contract {
+      id: reference,
+      holder: sale.customer,
+      editions,
+      period: sale.period(),
+      promise: limit.map(percent => Promise { editions, limit: percent }),
+    },
+  ]
+}
