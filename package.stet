@@ -2,6 +2,8 @@ stet 55 sha384:26ddffcae810c9e652173bd82c143449b901fbec22662ef3d37be99e9c436ea6b
 
 // All that this program may access. If its code needs more, stet check says what to add.
 limits src/main.stet
-  may read $1, /etc/localtime, /usr/share/zoneinfo
+  may read /etc/localtime, /usr/share/zoneinfo
+  // contracts.csv is replaced by a new file that's made beside it.
+  may edit $1
   // Names are compared by names.key, so that every part of the program agrees on them.
   only src/names may use unicode.name_key

@@ -1,19 +1,13 @@
 // These tests run the real main on a fake terminal. Time is simulated, so waiting takes no time.
 import sockets { FakeSignals }
-import system { FakeDisk, FakeEnv, FakeLog, FakeStdin, FakeStdout }
+import system { FakeEnv, FakeLog, FakeStdin, FakeStdout }
 import tasks
 import unix { FakeTerminal }
 import extra/tui
 import ./samples
 
-fn disk_with_records() -> FakeDisk {
-  var disk = FakeDisk.new()
-  for (name, bytes) in samples.files { disk.files["records/{name}"] = bytes }
-  disk
-}
-
 with Env = FakeEnv { vars: Map(), arguments: ["records"] },
-  Fs, Disk, FileInfo, FileControl = disk_with_records(),
+  Fs, Disk, FileInfo, FileControl = samples.disk_with_records(),
   Log = FakeLog.new(),
   Signals = FakeSignals.new(),
   Stdin = FakeStdin { input: [], stays_open: true },

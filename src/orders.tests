@@ -1,17 +1,7 @@
 import ./overlap { Percent }
 import ./papers { Editions }
 import ./periods { Day, Term }
-import ./samples
-
-// An order for the Courier, from 2027-02-01 with no end.
-fn order_of(feature: Str, reference: Str = "C-115") -> Order {
-  customer = samples.syndicate().papers[0]
-  Order {
-    reference,
-    feature,
-    sale: Sale { customer, editions: :both, start: 20_850, term: :endless },
-  }
-}
+import ./samples { order_of }
 
 fn approve_in(files: Files, order: Order) -> Approval { order.approve(files.records()) }
 

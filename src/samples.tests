@@ -1,6 +1,8 @@
 // Small records for the tests to share.
+import system { FakeDisk }
 import ./contracts { Contract, Promise, Sale }
 import ./load { Files, Syndicate }
+import ./orders { Order }
 import ./papers { Copies, Paper }
 import ./periods { Day, Period }
 
@@ -65,3 +67,19 @@ pub fn retyped(name: Str) -> List<Text> {
 }
 
 pub const tricky_name = "St. Mary's Post-Piñon"
+
+// An order for the Courier, from 2027-02-01 with no end.
+pub fn order_of(feature: Str, reference: Str = "C-115") -> Order {
+  customer = syndicate().papers[0]
+  Order {
+    reference,
+    feature,
+    sale: Sale { customer, editions: :both, start: 20_850, term: :endless },
+  }
+}
+
+pub fn disk_with_records() -> FakeDisk {
+  var disk = FakeDisk.new()
+  for (name, bytes) in files { disk.files["records/{name}"] = bytes }
+  disk
+}
