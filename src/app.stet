@@ -1,9 +1,10 @@
 // What the salesperson has chosen so far. This module knows nothing about drawing or keys.
-import ./catalog { Catalog, Status }
+import ./catalog { Catalog, Listing, Status }
 import ./contracts { Sale }
 import ./explanation { Line }
 import ./load { Syndicate }
 import ./names
+import ./orders { Order }
 import ./overlap { Percent }
 import ./papers { Editions }
 import ./periods { Day, DayCount, Term }
@@ -23,8 +24,10 @@ pub type Visit {
       and lines.value == explanation.explain(@catalog.listings[@row], @catalog.sale)
   }
 
+pub fn Visit.selected(self) -> read Listing? { @catalog.listings.get(@row) }
+
 fn Visit.open(edit self) {
-  listing = @catalog.listings.get(@row) else return
+  listing = @selected() else return
   @opened = Frozen.of(explanation.explain(listing, @catalog.sale))
 }
 
@@ -37,6 +40,7 @@ pub table Question | title: Str              | hint: Str {
   first_day        | "First day of the sale" | "YYYY-MM-DD"
   last_day         | "Last day of the sale"  | "YYYY-MM-DD, or nothing for no end"
   limit            | "Limit to promise"      | "A percentage, or nothing for no promise"
+  reference        | "Record this sale"      | "The contract's reference"
   name_part        | "Find"                  | "Part of a name"
 }
 
@@ -57,6 +61,8 @@ pub type App {
   pub paper_row: Size = 0,
   pub readonly visit: Visit? = none,
   pub prompt: Prompt? = none,
+  // A sale that has just been confirmed, for main to take and record.
+  pub order: Order? = none,
   pub last_search: Text = "",
   pub notice: Text = "",
 }
@@ -124,7 +130,7 @@ pub fn App.go_back(edit self) {
 // Judges the catalog again for another sale, and stays on the same feature.
 fn Visit.revise(edit self, syndicate: Syndicate, sale: Sale) {
   revised = Catalog.new(syndicate.features, sale)
-  same_feature = if @catalog.listings.get(@row) is some(selected) {
+  same_feature = if @selected() is some(selected) {
     revised.listings.find_where(
       listing => names.are_same(listing.feature.name, selected.feature.name)
     )
@@ -209,6 +215,15 @@ pub fn App.move_start(edit self, days: Int) {
 
 pub fn App.ask(edit self, question: Question) { @prompt = Prompt { question } }
 
+pub fn App.ask_for_reference(edit self) {
+  listing = @visit?.selected() else return
+  if listing.status is :available {
+    @ask(:reference)
+  } else {
+    @notice = "{listing.feature.name} isn't available for this sale."
+  }
+}
+
 // An answer that's refused stays in the prompt, to be corrected.
 pub fn App.submit(edit self) {
   claim @term == old @term or (old self).prompt?.question == :last_day
@@ -222,6 +237,7 @@ pub fn App.submit(edit self) {
     :last_day =>
       @set_end(if answer.is_empty() { periods.end_of_calendar } else { typed_day(answer) })
     :limit => @set_limit(typed_limit(answer))
+    :reference => @confirm(names.tidy(answer))
   } catch refusal {
     @notice = refusal.message
     return
@@ -256,6 +272,13 @@ fn App.set_limit(edit self, limit: Percent?) {
   edit visit = @visit else return
   visit.revise(@syndicate, Sale { ..visit.catalog.sale, limit })
   @limit = limit
+}
+
+fn App.confirm(edit self, reference: Str) {
+  if reference.is_empty() { fail Refusal { message: "The reference can't be blank." } }
+  visit = @visit else return
+  listing = visit.selected() else return
+  @order = Order { reference, feature: listing.feature.name, sale: visit.catalog.sale }
 }
 
 fn App.find(edit self, wanted: Str) {

@@ -9,9 +9,12 @@ import terminal
 import time
 import zone
 import extra/term_ui as ui
-import ./app { App }
+import ./app { App, Prompt }
 import ./load
+import ./orders { Order }
+import ./recording
 import ./view
+import ./wording
 
 // Shows which comics and columns a newspaper can still buy.
 data Options {
@@ -30,11 +33,28 @@ fn reload(edit app: App, folder: Path) {
   app.reload(load.read_folder(folder)) catch e { app.fail_reload("{e}") }
 }
 
+fn record(edit app: App, folder: Path, order: Order) {
+  claim (app.reload_mistake is none) == (recording.record returned _)
+
+  report = recording.record(folder, order) catch e {
+    app.fail_reload("{e}")
+    app.notice = "Not recorded, since the files don't load."
+    return
+  }
+
+  app.reload(report.syndicate)
+  app.notice = wording.outcome(order, report.outcome)
+  if report.outcome is :refused(:reference_taken(_)) {
+    app.prompt = Prompt { question: :reference, typed: order.reference }
+  }
+}
+
 // Takes over the terminal, runs the view until it ends, and then puts the terminal back.
 fn run_on_screen(edit app: App, folder: Path) -> ui.Ending {
   (ending, received) = terminal.full_screen(time_to_stop, screen => with ScreenIo = screen.io() {
     ui.run(edit app, (edit draft, edit provider) => with ui.View = edit provider {
       view.show(edit draft)
+      if draft.order.take() is some(order) { record(edit draft, folder, order) }
       if ui.is_pressed(:char('r'), help: "reload") { reload(edit draft, folder) }
     })
   })

@@ -1,38 +1,7 @@
 // These tests change the files while the real main is running, on a simulated machine.
-import tasks
-import extra/tui
-import server/scenarios { HostProcess }
+import server/scenarios
 import ./main
-import ./samples
-
-fn copy_sample() {
-  for (name, bytes) in samples.files { scenarios.write_file("records/{name}", bytes) }
-}
-
-// Starts the program on a copy of the sample. Call it inside `scenarios.run`.
-fn start_on_sample() -> HostProcess {
-  copy_sample()
-  program = scenarios.start_command("records --start 2027-02-01", has_terminal: true)
-  expect press(program, "").contains("Pick a customer")
-  program
-}
-
-// Types the keys, and returns the screen that follows.
-fn press(program: HostProcess, keys: Str, size: (Columns, Rows) = (80, 24)) -> Text {
-  program.type_text(keys)
-  _ = tasks.sleep(1s)
-  var screen = tui.Pane.new(size.0, size.1, 0)
-  _ = screen.push(program.terminal_output())
-  screen.frame(0).text()
-}
-
-type Columns = Int where 20 <= it <= 120
-type Rows = Int where 1 <= it <= 40
-
-// Saves one of the sample's files with a row added.
-fn add_row(name: Str, row: [u8]) {
-  scenarios.write_file("records/{name}", concat([samples.text(name), row]))
-}
+import ./scenes { Columns, Rows, add_row, copy_sample, press, start_on_sample }
 
 const down = "\x1b[B"
 const escape = "\x1b"

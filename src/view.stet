@@ -27,6 +27,7 @@ pub fn show(edit app: App) {
     customers.show(edit app)
   }
 
+  if app.visit is not none and ui.is_pressed(:char('w'), help: "record") { app.ask_for_reference() }
   if app.visit?.opened is none {
     if ui.is_pressed(:char('/'), help: "find") { app.ask(:name_part) }
     if not app.last_search.is_empty() and ui.is_pressed(:char('n'), help: "next") {
@@ -49,6 +50,7 @@ fn warn_of_old_records(mistake: Str) {
 
 fn ask(edit app: App, question: Question) {
   ui.dialog("prompt", question.title, gap: 1, () => {
+    if question is :reference and app.visit is some(visit) { terms.show_in_full(visit) }
     edit prompt = app.prompt else return
     if ui.text_input("answer", edit prompt.typed, placeholder: question.hint) { app.submit() }
     if ui.is_pressed(:escape, help: "cancel") { app.prompt = none }

@@ -453,6 +453,7 @@ const presses: [Str] = [
   "l",
   "x",
   "x12.5",
+  "w",
 ]
 
 type Side = Int where 1 <= it <= 120

@@ -1,8 +1,10 @@
-// The phrases that describe a sale, and what's in its way.
+// The phrases that describe a sale, what's in its way, and what became of recording it.
 import ./catalog { Listing }
 import ./contracts { Sale }
+import ./orders { Order, Refusal }
 import ./overlap { Percent }
 import ./periods { Period, day_text }
+import ./recording { Outcome }
 
 pub fn percent(share: Percent) -> Text { "{share.text().without_trailing_zeros()}%" }
 
@@ -55,4 +57,25 @@ pub fn summary(listing: Listing, sale: Sale) -> Text {
 
   if first.period.first > sale.start { words.add(", upcoming") }
   words
+}
+
+pub fn outcome(order: Order, what: Outcome) -> Text {
+  match what {
+    :recorded => "Recorded {order.reference}: {order.feature} for {order.sale.customer.name}."
+    :refused(reason) => "Not recorded: {refusal(order, reason)}."
+    :not_written(error) => "Not recorded, since the row can't be written: {error.unquoted()}."
+    :not_synced(error) =>
+      "Recorded {order.reference}, but the disk may not keep it: {error.unquoted()}."
+    :unknown(error) =>
+      "{order.reference} may or may not be recorded, so press r to see: {error.unquoted()}."
+  }
+}
+
+fn refusal(order: Order, reason: Refusal) -> Text {
+  match reason {
+    :no_feature => "the files no longer have {order.feature}"
+    :no_copies => "the files no longer have that customer's copies for this sale"
+    :not_available => "{order.feature} is no longer available for this sale"
+    :reference_taken(holder) => "{holder} already has the reference {order.reference}"
+  }
 }

@@ -1,6 +1,6 @@
 // The panel that says which sale is being judged, and the keys that change it.
 import extra/term_ui as ui
-import ../app { App }
+import ../app { App, Visit }
 import ../wording
 import ./styles
 
@@ -20,6 +20,26 @@ pub fn show(edit app: App) {
   if ui.is_pressed(:char('x')) { app.ask(:limit) }
   if ui.is_pressed(:char('[')) { app.move_start(-7) }
   if ui.is_pressed(:char(']')) { app.move_start(7) }
+}
+
+// All that a recording would put in the row, but for the reference.
+pub fn show_in_full(visit: Visit) {
+  listing = visit.selected() else return
+  sale = visit.catalog.sale
+  ui.column(() => {
+    entry("Feature", listing.feature.name)
+    entry("Customer", sale.customer.name)
+    entry("Editions", sale.editions.title)
+    entry("Runs", wording.sale_dates(sale))
+    entry("Promise", wording.promise(sale))
+  })
+}
+
+fn entry(title: Str, text: Str) {
+  ui.row(() => {
+    ui.label(title, width: :fixed(10))
+    ui.text(text, width: :fill)
+  })
 }
 
 fn line(text: Str, keys: Str) {

@@ -1,0 +1,37 @@
+// Runs the real main on a simulated machine. Call these inside `scenarios.run`.
+import tasks
+import extra/tui
+import server/scenarios { HostProcess }
+import ./samples
+
+pub fn copy_sample() {
+  for (name, bytes) in samples.files { scenarios.write_file("records/{name}", bytes) }
+}
+
+pub fn start_on_sample() -> HostProcess {
+  copy_sample()
+  start()
+}
+
+pub fn start() -> HostProcess {
+  program = scenarios.start_command("records --start 2027-02-01", has_terminal: true)
+  expect press(program, "").contains("Pick a customer")
+  program
+}
+
+// Types the keys, and returns the screen that follows.
+pub fn press(program: HostProcess, keys: Str, size: (Columns, Rows) = (80, 24)) -> Text {
+  program.type_text(keys)
+  _ = tasks.sleep(1s)
+  var screen = tui.Pane.new(size.0, size.1, 0)
+  _ = screen.push(program.terminal_output())
+  screen.frame(0).text()
+}
+
+pub type Columns = Int where 20 <= it <= 120
+pub type Rows = Int where 1 <= it <= 40
+
+// Saves one of the sample's files with a row added.
+pub fn add_row(name: Str, row: [u8]) {
+  scenarios.write_file("records/{name}", concat([samples.text(name), row]))
+}

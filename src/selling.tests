@@ -1,0 +1,176 @@
+// These tests record sales with the real main, on a simulated machine.
+import server/scenarios
+import ./main
+import ./samples
+import ./scenes { add_row, copy_sample, press, start, start_on_sample }
+
+const escape = "\x1b"
+
+fn contracts() -> Text {
+  scenarios.read_file("records/contracts.csv") else panic("it's gone")
+}
+
+// Returns the rows that follow the sample's. All else has to be as it was.
+fn added() -> Text {
+  for name in ["features.csv", "circulation.csv"] {
+    expect scenarios.read_file("records/{name}") == samples.text(name)
+  }
+
+  contracts().strip_prefix(samples.text("contracts.csv")) else panic("earlier rows have changed")
+}
+
+// The catalog's row for a feature, with single spaces.
+fn row_of(feature: Str, screen: Str) -> Text {
+  line = screen.lines().first_where(row => row.contains(" {feature} ")) else panic("no {feature}")
+  line.replace("│", "").words().list().join(" ")
+}
+
+test "a sale is shown, recorded and then honored, even after a restart" with scenarios {
+  scenarios.run(main.main, autostart: false, () => {
+    var program = start_on_sample()
+    asked = press(program, "\rtttx12.5\r/patient\r{each("", "\r")}w")
+    for shown in [
+      "Feature   The Patient Gardener",
+      "Customer  Alder Falls Courier",
+      "│ Editions  weekday and Sunday                   │",
+      "│ Runs      2027-02-01 to 2028-01-30 (52 weeks)  │",
+      "│ Promise   exclusive, with a limit of 12.5%     │",
+      "The contract's reference",
+    ] {
+      expect asked.contains(shown)
+    }
+
+    expect added() == ""
+    confirmed = press(program, "C-115\r")
+    expect confirmed.contains("Recorded C-115: The Patient Gardener for Alder Falls Courier.")
+    expect confirmed.lower_ascii().contains("already bought")
+    expect added()
+      == "C-115,The Patient Gardener,Alder Falls Courier,both,2027-02-01,2028-01-30,both,12.5\n"
+
+    if each(false, true) {
+      program.type_text("q")
+      expect program.wait_for_exit(1s) == 0
+      program = start()
+    }
+
+    for (paper, shown) in [
+      ("courier", "The customer has already bought it"),
+      ("bugle", "Alder Falls Courier, contract C-115"),
+      ("tidewater", "Available: this sale"),
+    ] {
+      for _ in 0..2 { _ = press(program, escape) }
+      expect press(program, "/{paper}\r\r/patient\r\r").contains(shown)
+    }
+  })
+}
+
+test "a sale is judged again on the files as they are" with scenarios {
+  scenarios.run(main.main, autostart: false, () => {
+    program = start_on_sample()
+    _ = press(program, "\r/hood\r")
+    signed = "C-115,Under the Hood,Harbor City Star,both,2027-06-01,,both,10"
+    add_row("contracts.csv", signed)
+    refused = press(program, "wC-116\r")
+    expect refused.contains("Not recorded: Under the Hood is no longer available")
+    expect row_of("Under the Hood", refused).starts_with("Blocked") and added() == signed
+    expect press(program, "\r").contains("Harbor City Star, contract C-115")
+
+    _ = press(program, escape)
+    wrong = signed.replace("06-01", "06-31")
+    add_row("contracts.csv", wrong)
+    failed = press(program, "/patient\rwC-116\r")
+    expect failed.contains("Not reloaded") and failed.contains("contracts.csv, line 16: starts")
+    expect failed.contains("Not recorded") and added() == wrong
+    expect press(program, "a").contains("Not reloaded")
+
+    copy_sample()
+    recorded = press(program, "/patient\rwC-116\r")
+    expect recorded.contains("Recorded C-116") and not recorded.contains("Not reloaded")
+  })
+}
+
+test "nothing is written for a sale that the files no longer allow" with scenarios {
+  scenarios.run(main.main, autostart: false, () => {
+    program = start_on_sample()
+    _ = press(program, "\r/patient\rwC-115")
+    (name, before, after, message) = each(
+      ("features.csv", "The Patient", "A Patient", "no longer have The Patient Gardener"),
+      ("circulation.csv", "Courier,", "Post,", "Not reloaded"),
+    )
+    scenarios.write_file("records/{name}", samples.text(name).replace(before, after))
+    screen = press(program, "\r")
+    expect screen.contains("Not recorded") and screen.contains(message)
+    expect contracts() == samples.text("contracts.csv")
+
+    copy_sample()
+    _ = press(program, escape)
+    _ = press(program, "/ledger\r\r/odile\rwC-115")
+    figures = samples.text("circulation.csv").replace(",36000", ",0").replace("7000,9000", "7000,0")
+    signed = samples.text("contracts.csv")
+      .replace("Ledger,both,2025-06-01,,both", "Ledger,both,2025-06-01,,weekday")
+    scenarios.write_file("records/circulation.csv", figures)
+    scenarios.write_file("records/contracts.csv", signed)
+    gone = press(program, "\r")
+    expect gone.contains("Not recorded: the files no longer have that customer's copies")
+    expect gone.contains("Pick a customer") and contracts() == signed
+  })
+}
+
+test "a row is added to a spreadsheet's export in that file's own form" with scenarios {
+  scenarios.run(main.main, autostart: false, () => {
+    rows = samples.text("contracts.csv").lines().map(line => {
+      cells = line.split(',').list()
+      note = if cells[0] == "contract" { "notes" } else { "ok" }
+      "{cells[2]},{note},{cells[0]},{cells[1]},{cells[3..].join(",")}"
+    })
+
+    export = "\u{feff}{rows.join("\r\n")}"
+    copy_sample()
+    scenarios.write_file("records/contracts.csv", export)
+    _ = press(start(), "\r/hood\rwK \"7\", east\rq")
+    expect contracts()
+      == export
+        + "\r\n"
+        + `Alder Falls Courier,,"K ""7"", east",Under the Hood,both,2027-02-01,,none,`
+        + "\r\n"
+    expect press(start(), "\r/hood\r\r").contains(`contract K "7", east`)
+  })
+}
+
+test "a sale that's refused or canceled changes nothing" with scenarios {
+  scenarios.run(main.main, autostart: false, () => {
+    (keys, shown, is_still_asking) = each(
+      ("/barnacle\rw", "Barnacle Bay isn't available", false),
+      ("/gravel\r\rw", "Gravel Road isn't available", false),
+      ("/hood\rwC-115{escape}", "Available 5", false),
+      ("/hood\rw\r", "The reference can't be blank.", true),
+      ("/hood\rw \u{a0}\u{200b}\r", "The reference can't be blank.", true),
+      ("/hood\rwc-101\r", "Harbor City Star already has the reference c-101.", true),
+    )
+    screen = press(start_on_sample(), "\r{keys}")
+    expect screen.contains(shown) and added() == ""
+    expect screen.contains("Record this sale") == is_still_asking
+  })
+}
+
+test "a reference that a colleague has just used can be corrected, even to the customer's own"
+    with scenarios {
+  scenarios.run(main.main, autostart: false, () => {
+    program = start_on_sample()
+    signed = "C-11,Night Shift,Granite Ledger,both,2027-06-01,,none,\n"
+    add_row("contracts.csv", signed)
+    expect press(program, "\r/hood\rwC-11\r").contains("Granite Ledger already has the reference")
+    expect press(program, "0\r").contains("Recorded C-110")
+    expect added() == "{signed}C-110,Under the Hood,Alder Falls Courier,both,2027-02-01,,none,\n"
+  })
+}
+
+test "both editions are sold with a promise for Sundays alone, as two rows" with scenarios {
+  scenarios.run(main.main, autostart: false, () => {
+    _ = press(start_on_sample(), "\r/hood\rewC-115\rex10\rwC-115\r")
+    expect added().lines() == [
+      "C-115,Under the Hood,Alder Falls Courier,weekday,2027-02-01,,none,",
+      "C-115,Under the Hood,Alder Falls Courier,sunday,2027-02-01,,sunday,10",
+    ]
+  })
+}
