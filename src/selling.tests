@@ -1,5 +1,9 @@
 // These tests record sales with the real main, on a simulated machine.
-import server/scenarios
+import file_details
+import sim
+import system
+import tasks
+import server/scenarios { HostProcess }
 import ./main
 import ./samples
 import ./scenes { add_row, copy_sample, press, start, start_on_sample }
@@ -172,5 +176,142 @@ test "both editions are sold with a promise for Sundays alone, as two rows" with
       "C-115,Under the Hood,Alder Falls Courier,weekday,2027-02-01,,none,",
       "C-115,Under the Hood,Alder Falls Courier,sunday,2027-02-01,,sunday,10",
     ]
+  })
+}
+
+test "if contracts.csv can't be written, the screen says why, and all else works" with scenarios {
+  scenarios.run(main.main, autostart: false, () => {
+    copy_sample()
+    (path, mode) = each(("records", 0o555), ("records/contracts.csv", 0o444))
+    scenarios.main_host()
+      .run_function(() => file_details.chmod(system.any_path(path), mode) catch e { panic("{e}") })
+    program = start()
+    screen = press(program, "\r/hood\rwC-115\r")
+    expect screen.contains("Not recorded, since the row can't be written")
+      and screen.contains("denied")
+    expect row_of("Under the Hood", screen).starts_with("Available") and added() == ""
+    expect press(program, "r").contains("The files were read again.")
+  })
+}
+
+// Types the keys into a new run of the program.
+fn run_with(keys: Str) -> HostProcess {
+  program = scenarios.start_command("records --start 2027-02-01", has_terminal: true)
+  _ = press(program, keys)
+  program
+}
+
+const courier_sale = "\rx10\r/patient\rwC-115"
+const courier_row = "C-115,The Patient Gardener,Alder Falls Courier,both,2027-02-01,,both,10"
+
+// What a colleague sells, its row, and what the loser is told if the two can't both be recorded.
+const other_sales: [(Str, Str, Str?)] = [
+  (
+    "/star\r\r/patient\rwC-116",
+    "C-116,The Patient Gardener,Harbor City Star,both,2027-02-01,,none,",
+    "is no longer available",
+  ),
+  ("/star\r\r/hood\rwC-116", "C-116,Under the Hood,Harbor City Star,both,2027-02-01,,none,", none),
+  (
+    "/star\r\r/hood\rwC-115",
+    "C-115,Under the Hood,Harbor City Star,both,2027-02-01,,none,",
+    "already has the reference",
+  ),
+  (courier_sale, courier_row, "is no longer available"),
+]
+
+// The file has just the rows that were confirmed, and only a clash keeps one out.
+fn expect_turns_taken(sales: [(HostProcess, Str)], clash: Str?) {
+  _ = tasks.sleep(1m)
+  var confirmed = List<Text>()
+  for (program, row) in sales {
+    screen = press(program, "")
+    if screen.contains("Recorded C-11") {
+      confirmed.push(row)
+    } else {
+      expect clash is some(message) and screen.contains(message)
+    }
+  }
+
+  expect confirmed.size == if clash is none { 2 } else { 1 }
+  expect added().lines().map(line => "{line}").sorted() == confirmed.sorted()
+}
+
+// Confirms the Courier's sale, and calls `interrupt` before one of its file operations. The test is
+// run once for each of those, and then gets none.
+fn during_each_step<T: Owned>(program: HostProcess, interrupt: concurrent fn() -> T) -> T? {
+  operation = each(1..=60)
+  (_, done) =
+    sim.pause_at_file_operation(operation, 2m, () => press(program, "\r"), _ => interrupt())
+  if operation == 10 { expect done is not none }
+  if operation == 60 { expect done is none }  // So no step was left out.
+  done
+}
+
+test "two sales take turns, at whichever step of one the other is recorded" with scenarios {
+  scenarios.run(main.main, autostart: false, () => {
+    copy_sample()
+    (keys, row, clash) = other_sales[each(0..other_sales.size)]
+    first = run_with(courier_sale)
+
+    // The colleague starts during the pause, since a program that's already open is paused too.
+    (was_in, second) =
+      during_each_step(first, () => (added() != "", run_with("{keys}\r"))) else return
+
+    // If the first row was already in, the feature is blocked from the start, and Enter opens it.
+    told = if was_in and clash == "is no longer available" {
+      "Courier, contract C-115"
+    } else {
+      clash
+    }
+
+    expect_turns_taken([(first, courier_row), (second, row)], told)
+  })
+}
+
+test "two sales that are confirmed at the same moment take turns, in any order of their steps"
+    with scenarios {
+  set_time_limit(120s)
+  scenarios.run(main.main, autostart: false, () => {
+    copy_sample()
+    (keys, row, clash) = other_sales[each(0..other_sales.size)]
+    sales = [(run_with(courier_sale), courier_row), (run_with(keys), row)]
+    sim.set_max_delay(200ms)  // Longer pauses could rightly add up to a busy file.
+    simulate(only: [], () => {
+      for (program, _) in sales { program.type_text("\r") }
+      _ = tasks.sleep(1m)
+    })
+
+    expect_turns_taken(sales, clash)
+  })
+}
+
+test "a colleague's program that's stopped while it records holds this one up only so long"
+    with scenarios {
+  scenarios.run(main.main, autostart: false, () => {
+    copy_sample()
+    screen = during_each_step(run_with(courier_sale), () => {
+      program = run_with("/star\r\r/hood\rwC-116\r")
+      _ = tasks.sleep(31s)
+      press(program, "")
+    }) else return
+
+    expect screen.contains("Recorded C-116") == added().contains("C-116")
+    expect screen.contains("Recorded C-116")
+      or (screen.contains("Not recorded") and screen.contains("busy"))
+  })
+}
+
+test "a kill at any step leaves the whole row or none, and the next sale can be recorded"
+    with scenarios {
+  scenarios.run(main.main, autostart: false, () => {
+    copy_sample()
+    first = run_with(courier_sale)
+    _ = during_each_step(first, () => first.signal(:kill))
+    left = added()
+    expect left == "" or left == "{courier_row}\n"
+    (keys, row, _) = other_sales[1]
+    _ = run_with("{keys}\r")
+    expect added() == "{left}{row}\n"
   })
 }
