@@ -1,14 +1,10 @@
 #!/usr/bin/env python3
 """Runs the built program, PROGRAM, on more records than a national syndicate has."""
-import fcntl
 import os
-import pty
-import re
-import select
-import struct
-import subprocess
-import termios
-import time
+import sys
+
+sys.dont_write_bytecode = True
+from terminals import press, start
 
 FEATURES, PAPERS, COUNTIES = 500, 3000, 3200
 
@@ -33,26 +29,8 @@ def write_records():
     ))
 
 
-def press(terminal, keys, expected):
-    """Types the keys, and waits until the expected text is drawn."""
-    started, output = time.monotonic(), b""
-    os.write(terminal, keys)
-    while expected.replace(b" ", b"") not in re.sub(rb"\x1b\[[0-9;?]*[A-Za-z]| ", b"", output):
-        assert select.select([terminal], [], [], 30)[0], f"no {expected} in {output}"
-        output += os.read(terminal, 65536)
-    print(f"{time.monotonic() - started:.2f} s: {expected.decode()}")
-
-
 write_records()
-terminal, child_end = pty.openpty()
-fcntl.ioctl(child_end, termios.TIOCSWINSZ, struct.pack("HHHH", 24, 80, 0, 0))
-program = subprocess.Popen(
-    [os.environ["PROGRAM"], ".", "--start", "2027-02-01"],
-    stdin=child_end,
-    stdout=child_end,
-    env={**os.environ, "TERM": "xterm"},
-)
-os.close(child_end)
+program, terminal = start()
 try:
     press(terminal, b"", b"Pick a customer")
     press(terminal, b"\r", b"Blocked 500")
@@ -60,6 +38,14 @@ try:
     press(terminal, b"e", b"would honor every contract")
     press(terminal, b"\x1b", b"Available 500")
     press(terminal, b"l2027-09-30\r", b"(242 days)")
+    press(terminal, b"x0.62\r", b"Only your promise")
+    press(terminal, b"\r", b"could promise is 0.63%")
+    press(terminal, b"x0.63\r", b"would honor")
+    press(terminal, b"wN-1\r", b"Recorded N-1")
+    with open("contracts.csv") as file:
+        assert file.read().endswith(
+            ",20\nN-1,Strip 0,Paper 0,weekday,2027-02-01,2027-09-30,weekday,0.63\n"
+        )
     with open("circulation.csv", "a") as file:
         file.write("\nPaper 1,Parish 3199,1,1")
     press(terminal, b"r", b'"County 3199" on line 3201 and "Parish 3199"')
