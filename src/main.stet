@@ -2,6 +2,7 @@
 //
 // Loads a syndicate's records, and shows them on the terminal until the user quits.
 import cli
+import file_changes
 import io
 import screen_io { ScreenIo }
 import system
@@ -23,6 +24,13 @@ data Options {
 }
 
 Options is cli.Cli { folder as "FOLDER", start as "--start DATE" }
+
+// The only write is a recording's, and it keeps every byte that the file had.
+claim never uses files except [files.read, file_changes.Snapshot.replace_if_unchanged]
+
+claim before file_changes.Snapshot.replace_if_unchanged(seen, _, saved) {
+  seen.bytes is some(judged) and saved.starts_with(judged)
+}
 
 // How long the program has to finish after a signal such as SIGTERM.
 const time_to_stop = 5s

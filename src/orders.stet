@@ -48,6 +48,11 @@ pub fn Order.approve(self, syndicate: Syndicate) -> Approval {
     }
   }
 
+  // No other paper has its reference.
+  claim if succeeds {
+    other_holder(syndicate, @reference, result.contract.holder.name) is none
+  }
+
   place = syndicate.features.find_where(feature => names.are_same(feature.name, @feature))
     else fail Refusal.no_feature
   customer = syndicate.papers.first_where(paper => names.are_same(paper.name, @sale.customer.name))
@@ -76,6 +81,12 @@ pub fn Order.approve(self, syndicate: Syndicate) -> Approval {
 
 // Returns a paper other than the customer that has a contract with this reference.
 fn other_holder(syndicate: Syndicate, reference: Str, customer: Str) -> Text? {
+  claim (result is none) == every feature in syndicate.features {
+    every contract in feature.contracts {
+      contract.holder.name == customer or names.key(contract.id) != names.key(reference)
+    }
+  }
+
   key = names.key(reference)
   for feature in syndicate.features {
     for contract in feature.contracts {

@@ -32,6 +32,20 @@ pub fn record(folder: Path, order: Order) -> Report {
 }
 
 fn attempt(folder: Path, order: Order) -> Report {
+  // What's saved is the row that was approved on the files just read, and only over those bytes.
+  claim before Snapshot.replace_if_unchanged(seen, _, saved) {
+    last load.read_files returned read_now
+      and last load.Files.records(read_now) returned records
+      and last Order.approve(order, records) returned approved
+      and last orders.Approval.enter(approved, read_now, records) returned entered
+      and seen.bytes == read_now.contracts.bytes
+      and saved == entered.contracts.bytes
+  }
+
+  // A sale is only confirmed once it's saved, and a refused one writes nothing.
+  claim if succeeds and result.outcome is :recorded { Snapshot.replace_if_unchanged returned _ }
+  claim if fails or result.outcome is :refused(_) { Snapshot.replace_if_unchanged never called }
+
   files = load.read_files(folder)
   before = files.records()
   approval = order.approve(before) catch refusal {
