@@ -45,17 +45,6 @@ proof fn sharing_is_mutual(one: Circulation, other: Circulation) {
 
   spec rows = one.by_county.entry_list()
   spec columns = other.by_county.entry_list()
-  prove every row in rows {
-    min(row.value, other.copies_in(row.key)) == columns.sum(column => in_pair(row, column))
-  } by {
-    one_pair_matches(row, other)
-  }
-
-  prove every column in columns {
-    min(column.value, one.copies_in(column.key)) == rows.sum(row => in_pair(row, column))
-  } by {
-    one_pair_matches(column, one)
-  }
 
   sum_by_rows_or_columns(
     rows,
@@ -68,11 +57,6 @@ proof fn sharing_is_mutual(one: Circulation, other: Circulation) {
 
 spec fn in_pair(a: MapEntry<Text, Copies>, b: MapEntry<Text, Copies>) -> Int {
   if a.key == b.key { min(a.value, b.value) } else { 0 }
-}
-
-proof fn one_pair_matches(county: MapEntry<Text, Copies>, paper: Circulation) {
-  claim paper.by_county.entry_list().sum(listed => in_pair(county, listed))
-    == min(county.value, paper.copies_in(county.key))
 }
 
 pub fn exceeds(holder: Circulation, other: Circulation, limit: Percent) -> Bool {
