@@ -57,3 +57,9 @@ test "a power cut leaves the whole row or none of it, and keeps one that was con
   expect added() == row or (added() == "" and not is_confirmed)
   if change == 11 { expect is_confirmed }  // So no change was left out.
 }
+
+test "if the file can't be read after a failed save, the report doesn't guess" {
+  Fs.denied = ["records/contracts.csv"]
+  sample = samples.text("contracts.csv")
+  expect replace_contracts("records", sample, sample + row) is :unknown(_)
+}
