@@ -19,8 +19,38 @@ Press Enter to pick the Alder Falls Courier. The catalog divides into available,
 
 In each county, two papers share the smaller of their sales. The customer is a rival if those copies add up to more than the contract's limit, as a share of the holder's copies in that edition. NOTES.md has this and the other choices that the spec left open.
 
+## From a promise to a recorded sale
+Recording changes contracts.csv, so try it on a copy:
+
+    cp -r sample tmp/records
+    tmp/main tmp/records --start 2027-02-01
+
+1. Press Enter to pick the Courier, and `t` three times for 52 weeks.
+2. Press `x`, type `12.5` and press Enter. That promises the Courier that no other paper with the feature shares more than 12.5% of the Courier's copies. Ask Aunt Odile is now blocked, marked "Only your promise", since the Star carries it. Its page says:
+
+       The lowest limit that you could promise is 100%.
+
+       Harbor City Star, contract C-106
+       Runs from 2020-01-01, with no end.
+       Breaks your promise to the customer (your limit 12.5%):
+       it shares 20,500 of the customer's 24,500 weekday copies: 83.68%.
+
+3. In the catalog, press `/`, type `patient` and press Enter. The Patient Gardener is still available.
+4. Press `w`, check the terms, type the reference `C-115` and press Enter. The feature now shows as already bought, and contracts.csv ends with:
+
+       C-115,The Patient Gardener,Alder Falls Courier,both,2027-02-01,2028-01-30,both,12.5
+
+A feature that's soon free is marked "(your promise)" if nothing else is in its way. A promise covers all of the sale's editions. For a promise on Sundays alone, record the weekday and Sunday sales as two rows with one reference.
+
+The sale is judged again on the files as they are when you press Enter. If they have a mistake, the feature is no longer available or the row can't be written, the screen says so and nothing changes.
+
+### Sharing the folder
+Recording saves a new contracts.csv in place of the old one, with the same permissions, so you need to be able to write both the file and its folder. Colleagues who record with this program on the same machine take turns. That isn't promised between different machines that share a network drive.
+
+Other programs don't take turns. A spreadsheet that had contracts.csv open before a sale will drop that row if you save from it, so open the file again first. A change that one saves in the instant of a recording can be lost.
+
 ## Keys
-At first the sale is for every edition that the customer prints, starts today or on `--start`, and has no end.
+At first the sale is for every edition that the customer prints, starts today or on `--start`, and has no end and no promise.
 
 | Key | What it does |
 |-|-|
@@ -32,13 +62,15 @@ At first the sale is for every edition that the customer prints, starts today or
 | `t` | Set the term to 13, 26, 52, 104 or 156 weeks, or no end |
 | `[` `]` | Start a week earlier or later |
 | `f` `l` | Type the sale's first or last day |
+| `x` | Type the limit to promise, as in contracts.csv, or nothing for no promise |
+| `w` | Record the sale of an available feature |
 | `r` | Read the files again. If they have a mistake, you keep the earlier records, under a warning that stays until they load |
 | `q` | Quit |
 
 A term from `t` moves with the start. A last day that you type stays put until you use `l` or `t` again, and a start after it is refused. A feature then comes free on the first day from which the sale could run to that last day, and is blocked if there's none.
 
 ## Your own records
-Put three UTF-8 CSV files in a folder, like those in sample/. The program only reads them.
+Put three UTF-8 CSV files in a folder, like those in sample/. The program only adds rows to contracts.csv, and never changes the other two.
 
 | File | Column | What it holds |
 |-|-|-|
@@ -69,19 +101,24 @@ Each of these loads without a warning, and can get a feature offered to a rival.
 
 ## What's proved
 **The answers,** for any records once they're loaded, and any sale:
-- A feature is available exactly when the sale would break no contract on any of its days, including contracts that start later. Selling a paper what it has already bought counts as breaking one. The catalog lists every feature once.
-- The contracts found to be in the way are exactly those that the sale would break, and a feature that isn't available has at least one.
-- Another paper's Sunday-only promise neither blocks nor delays a weekday sale.
+- A feature is available exactly when the sale would break no contract on any of its days, and none would break its promise, including contracts that start later. Selling a paper what it has already bought counts as breaking one. The catalog lists every feature once.
+- The contracts found to be in the way are exactly those, and a feature that isn't available has at least one. The promise alone is blamed exactly when dropping it would make the feature available.
+- A feature has a lowest limit exactly when it would be available with no promise. That limit and every higher one make it available, and no lower one does.
+- Another paper's Sunday-only promise neither blocks nor delays a weekday sale. That paper's carrying the feature on weekdays may still break the sale's own promise.
 - Rivalry is decided from whole copies, with no rounding. The rounded percentage is over the limit exactly when the true one is.
 - The day that a feature comes free is the first on which the whole sale could start, keeping its term or its typed last day. Starting then makes it available, and no start in between does. It's soon free exactly when that's 1 to 90 days after the chosen start. A day that's written as a date reads back as the same day.
 
-**An opened feature's page** has a section for every contract in the way, and for no other. A section gives a reason for just the editions in the way. For a rival, it lists every county where both papers sell, with the copies on record, and those add up to the shared copies. The proof stops at the page's lines. The wording of its headings and sentences, with the dates and figures in them, is only tested.
+**An opened feature's page** has a section for every contract in the way, and for no other. It has the lowest limit, if there is one. A section gives a reason for just the editions in the way, and gives the contract's own terms and your promise each exactly when it's a reason. For a rival, it lists every county where both papers sell, with the copies on record, and those add up to the shared copies. The proof stops at the page's lines. The wording of its headings and sentences, with the dates and figures in them, is only tested.
+
+**Recording.** A sale is only approved if it breaks none of the feature's contracts, none of them breaks its promise, and no other paper has its reference. The approved contract has the order's reference, feature, customer, editions, dates and promise. The program's only write is to replace a file with one that starts with its old bytes. Those old bytes are the contracts that the sale was approved on, and a refused sale writes nothing. That the new row reads back as the approved contract, with all other records the same, is checked on every recording before it's saved.
+
+The rest is only tested: that the order is the sale on the screen, that a fair one is approved, that contracts.csv is the file that's replaced, and that this is all or nothing, and only happens if the file hasn't changed. Those tests have a colleague's sale, a kill, a failing disk and a power cut at each step, and six real programs that record at once.
 
 **Loading loses no row.** If the three files load, there are as many features, counties' figures and contracts as there are rows with anything in them. That proof only counts. That each record holds what its row says, that good files are accepted, and that a mistake is reported with its line are only tested. So is deciding which names are the same paper, feature or county, which every answer depends on, and refusing totals and names that are too alike. Two rows that stray quotes run together count as one in the proof, and noticing them is a tested guess.
 
-**The screen keeps up with your choices.** After any keys and reloads, the catalog is the one for the records last loaded and the sale's current dates, and an open page is the one for the selected feature. The customer's figures are from those records, and it has copies in every edition of the sale. A typed last day is the sale's last whatever the start, and only `l` and `t` change it. That each key makes the change that it names, and that a reload keeps the same customer, are only tested. A change to the files isn't noticed until you press `r` and they load.
+**The screen keeps up with your choices.** After any keys and reloads, the catalog is the one for the records last loaded and the sale's current dates and promise, and an open page is the one for the selected feature. The customer's figures are from those records, and it has copies in every edition of the sale. A typed last day is the sale's last whatever the start, and only `l` and `t` change it. Only an answer to `x` changes the promise. That each key makes the change that it names, and that a reload keeps the same customer, are only tested. A change to the files isn't noticed until you press `r` or record a sale, and they load.
 
-**A failed reload isn't forgotten.** A mistake is on record exactly when the last reload failed, and no other key changes it. That every screen draws the warning is only tested.
+**A failed reload isn't forgotten.** A mistake is on record exactly when the last reload failed, whether that was for `r` or a recording, and no other key changes it. That every screen draws the warning is only tested.
 
 ## What's only tested or checked
 Drawing and scrolling the screens, the catalog's order and its Why column, reading the folder and the command line, and today's date are only tested. The answers are also tested against a day-by-day model, generated records are written out and read back, and the built program is run on 150,000 contracts.
