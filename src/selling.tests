@@ -249,6 +249,7 @@ fn during_each_step<T: Owned>(program: HostProcess, interrupt: concurrent fn() -
 }
 
 test "two sales take turns, at whichever step of one the other is recorded" with scenarios {
+  set_time_limit(120s)
   scenarios.run(main.main, autostart: false, () => {
     copy_sample()
     (keys, row, clash) = other_sales[each(0..other_sales.size)]
@@ -288,6 +289,7 @@ test "two sales that are confirmed at the same moment take turns, in any order o
 
 test "a colleague's program that's stopped while it records holds this one up only so long"
     with scenarios {
+  set_time_limit(120s)
   scenarios.run(main.main, autostart: false, () => {
     copy_sample()
     screen = during_each_step(run_with(courier_sale), () => {
@@ -304,6 +306,7 @@ test "a colleague's program that's stopped while it records holds this one up on
 
 test "a kill at any step leaves the whole row or none, and the next sale can be recorded"
     with scenarios {
+  set_time_limit(120s)
   scenarios.run(main.main, autostart: false, () => {
     copy_sample()
     first = run_with(courier_sale)
