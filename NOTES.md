@@ -1,7 +1,7 @@
 # Notes
 
 ## Open questions for the owner
-- The ticket says that a page "shows each contract once". Each row of contracts.csv counts as a contract here, as before, so a reference on two rows that are both in the way has two sections, each with its own dates. Should they be joined?
+None.
 
 ## Rules that must always hold
 1. I'm never offered a feature if selling it would break a contract on any day of the sale, even a contract that starts later.
@@ -12,9 +12,11 @@
 6. A row in my files that can't be understood is pointed out. It's never skipped, since it could be a promise.
 7. After a reload fails, no screen shows the earlier records without saying so.
 8. A last day that I typed changes only when I change it.
-9. A sale that I record breaks no contract in the files, and none of them breaks its promise, even if a colleague records a sale with this program at the same moment.
-10. Recording adds one whole row that reads back as the sale that I confirmed, or changes nothing. No other row is lost or altered.
+9. A sale or a renewal that I record breaks no contract in the files, and none of them breaks its promise, even if a colleague records a sale with this program at the same moment.
+10. Recording adds one whole row that reads back as the sale or the renewal that I confirmed, or changes nothing. No other row is lost or altered.
 11. The lowest limit that I'm shown makes the feature available, and no lower one does.
+12. A renewal leaves no day between the old row and the new one, and has the old row's feature, paper, editions and promise.
+13. Renewing changes neither the old row, nor the editions, dates and promise of the sale on my screen.
 
 ## Other rules
 - In each county, two papers share the smaller of their two sales. Those copies are added up, and compared with all the copies of the paper that holds the promise, one edition at a time. So a metro daily is a rival to a small paper inside its area, while the small paper may be no rival to the metro.
@@ -27,6 +29,10 @@
 - The limit stays through changes of editions, dates and customer, reloads, and recording a sale.
 - A sale is judged again on the files as they are when it's recorded, and those become the records on the screen even if it's refused.
 - A reference is refused if it's blank, or if another paper has it on any row, even an expired one. It's compared as names are, and written without extra spaces or invisible characters. A refused reference stays in the prompt, to be corrected.
+- A renewal is shown from the records on the screen, even if a contract is in its way, and is judged at Enter on the files as they are. A refusal names one contract that's in the way.
+- A renewal is refused if the files no longer have a row that it continues, as when the old row's end, editions or promise were edited. It's never adjusted to fit, since that isn't what was confirmed.
+- A renewal's promise is judged in the editions that it covers, whether those are fewer than the row carries, more, or others.
+- A renewal may end on 9999-12-31. Like any row that does, it then has no end.
 - The new row ends as the file's first line does. Its cells aren't marked for spreadsheets, so one may take a reference that starts with = for a formula.
 - Recording waits up to 30 seconds for a colleague's recording to finish, and then says that the file is busy.
 - If the disk fails once the new file is in place, the screen says that the row is there but may not last. If the file can't be read to tell, it says that the sale may have been recorded.
@@ -34,9 +40,9 @@
 - circulation.csv is refused if two of its counties, or two of its papers, may be one name, as README.md describes. Symbols such as + count as punctuation. "County", "Parish" and "The" count only as whole words, so "Parishville" and "Ville" are two counties. Features aren't compared in this way.
 - A file needs no closing line.
 - A customer's own contract blocks selling it the same feature in the same edition on the same days, and shows as "Already bought". Its own promise never blocks it.
-- A customer can only be sold editions in which it has copies on record.
+- A customer can only be sold editions in which it has copies on record. That goes for a renewal too.
 - A contract is refused if its feature or paper isn't listed, or if it has a promise in an edition where its holder has no copies. That applies to expired contracts too.
-- A contract's reference may be on several rows, as for several features or a different limit on Sundays. Every row is honored.
+- A contract's reference may be on several rows, as for several features or a different limit on Sundays. Every row is honored, and has its own section on a page.
 - The same circulation figures are used for every date.
 - Names, headings and searches are matched without regard to case, extra spaces, invisible characters such as a zero-width space, or the style of an apostrophe or a hyphen. Columns may be in any order, and other columns and empty rows are ignored.
 - A row needs as many cells as the header, unless its line is completely empty. No two columns may have the same name.
