@@ -278,7 +278,7 @@ fn App.confirm(edit self, reference: Str) {
   if reference.is_empty() { fail Refusal { message: "The reference can't be blank." } }
   visit = @visit else return
   listing = visit.selected() else return
-  @order = Order { reference, feature: listing.feature.name, sale: visit.catalog.sale }
+  @order = Order { feature: listing.feature.name, contract: visit.catalog.sale.contract(reference) }
 }
 
 fn App.find(edit self, wanted: Str) {

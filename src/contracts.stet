@@ -38,6 +38,24 @@ pub fn Sale.period(self) -> Period {
   @term.starting(@start)
 }
 
+// The contract that the sale would become.
+pub fn Sale.contract(self, id: Str) -> Contract {
+  claim result.id == id
+    and identical(result.holder, @customer)
+    and result.editions == @editions
+    and result.period == @period()
+    and result.promise?.limit == @limit
+    and (result.promise is none or result.promise?.editions == @editions)
+
+  Contract {
+    id,
+    holder: @customer,
+    editions: @editions,
+    period: @period(),
+    promise: @limit.map(limit => Promise { editions: @editions, limit }),
+  }
+}
+
 pub type Conflict =
   | already_carried  // The contract is the customer's own.
   | rival(limit: Percent)
@@ -103,6 +121,24 @@ pub fn Sale.conflict(self, contract: Contract, edition: Edition) -> Conflict? {
   if is_rival { :rival(promise.limit) } else { none }
 }
 
+// Whether `buyer` carries the feature on a day and in an edition that this contract rules out.
+pub fn Contract.is_broken_by(self, buyer: Contract) -> Bool {
+  claim result
+    == (@period.overlaps(buyer.period) and any edition: Edition {
+      buyer.editions.has(edition) and @forbids(buyer.holder, edition)
+    })
+
+  sale = Sale {
+    customer: buyer.holder,
+    editions: buyer.editions,
+    start: buyer.period.first,
+    term: :until(buyer.period.last),
+  }
+
+  @period.overlaps(buyer.period)
+    and (sale.conflict(self, :weekday) is not none or sale.conflict(self, :sunday) is not none)
+}
+
 // Returns the sale's limit if the contract would pass it in this edition, whatever their dates.
 pub fn Sale.broken_limit(self, contract: Contract, edition: Edition) -> Percent? {
   claim (result is not none) == (@editions.has(edition) and contract.intrudes_on(self, edition))
@@ -152,4 +188,10 @@ pub fn Sale.contested_editions(self, contract: Contract) -> Editions? {
     (false, true) => :sunday
     (false, false) => none
   }
+}
+
+// The catalog and a recording agree on which contracts are in a sale's way.
+pub proof fn sale_is_judged_as_its_contract(sale: Sale, id: Str, signed: Contract) {
+  claim sale.clashes_with(signed)
+    == (signed.is_broken_by(sale.contract(id)) or sale.contract(id).is_broken_by(signed))
 }

@@ -53,7 +53,7 @@ fn record(edit app: App, folder: Path, order: Order) {
   app.reload(report.syndicate)
   app.notice = wording.outcome(order, report.outcome)
   if report.outcome is :refused(:reference_taken(_)) {
-    app.prompt = Prompt { question: :reference, typed: order.reference }
+    app.prompt = Prompt { question: :reference, typed: order.contract.id }
   }
 }
 

@@ -1,19 +1,19 @@
 // A sale that the salesperson has confirmed, and the row of contracts.csv that records it.
-import ./catalog
-import ./contracts { Contract, Promise, Sale }
+import ./contracts { Contract }
 import ./load { Files, Syndicate }
 import ./names
 import ./papers { Edition }
 import ./periods { day_text }
 import ./sheet
 
-// The feature and the customer are looked up again by name, since the files may have changed.
-pub data Order { reference: Text, feature: Text, sale: Sale }
+// The feature and the holder are looked up again by name, since the files may have changed.
+pub data Order { feature: Text, contract: Contract }
 
 pub type Refusal =
   | no_feature
   | no_copies  // The customer is gone, or has no copies in one of the sale's editions.
-  | not_available
+  | breaks(Contract)
+  | broken_by(Contract)
   | reference_taken(holder: Text)
 
 // A new contract for the feature at `place` in the syndicate's list.
@@ -28,17 +28,13 @@ spec fn is_broken(contract: Contract, buyer: Contract) -> Bool {
 
 // Judges the order on these records, and fails with a Refusal if it can't be recorded in them.
 pub fn Order.approve(self, syndicate: Syndicate) -> Approval {
-  // The new contract is the sale that was confirmed, with the customer's figures on record.
+  // The new contract is the one that was confirmed, with the customer's figures on record.
   claim if succeeds {
     result.place < syndicate.features.size
       and names.are_same(syndicate.features[result.place].name, @feature)
-      and names.are_same(result.contract.holder.name, @sale.customer.name)
+      and names.are_same(result.contract.holder.name, @contract.holder.name)
       and (any paper in syndicate.papers { identical(paper, result.contract.holder) })
-      and result.contract.id == @reference
-      and result.contract.editions == @sale.editions
-      and result.contract.period == @sale.period()
-      and result.contract.promise?.limit == @sale.limit
-      and (result.contract.promise is none or result.contract.promise?.editions == @sale.editions)
+      and identical(result.contract, Contract { ..@contract, holder: result.contract.holder })
   }
 
   // It breaks none of the feature's contracts, and none of them breaks it.
@@ -50,30 +46,23 @@ pub fn Order.approve(self, syndicate: Syndicate) -> Approval {
 
   // No other paper has its reference.
   claim if succeeds {
-    other_holder(syndicate, @reference, result.contract.holder.name) is none
+    other_holder(syndicate, @contract.id, result.contract.holder.name) is none
   }
 
   place = syndicate.features.find_where(feature => names.are_same(feature.name, @feature))
     else fail Refusal.no_feature
-  customer = syndicate.papers.first_where(paper => names.are_same(paper.name, @sale.customer.name))
+  holder = syndicate.papers.first_where(paper => names.are_same(paper.name, @contract.holder.name))
     else fail Refusal.no_copies
-  if not customer.prints(@sale.editions) { fail Refusal.no_copies }
+  if not holder.prints(@contract.editions) { fail Refusal.no_copies }
 
-  sale = Sale { ..@sale, customer }
-  if catalog.judge(syndicate.features[place], sale).status is not :available {
-    fail Refusal.not_available
+  contract = Contract { ..@contract, holder }
+  for signed in syndicate.features[place].contracts {
+    if signed.is_broken_by(contract) { fail Refusal.breaks(signed) }
+    if contract.is_broken_by(signed) { fail Refusal.broken_by(signed) }
   }
 
-  if other_holder(syndicate, @reference, customer.name) is some(holder) {
-    fail Refusal.reference_taken(holder)
-  }
-
-  contract = Contract {
-    id: @reference,
-    holder: customer,
-    editions: sale.editions,
-    period: sale.period(),
-    promise: sale.limit.map(limit => Promise { editions: sale.editions, limit }),
+  if other_holder(syndicate, contract.id, holder.name) is some(other) {
+    fail Refusal.reference_taken(other)
   }
 
   Approval { place, contract }

@@ -1,7 +1,8 @@
+import ./contracts { Promise, Sale }
 import ./overlap { Percent }
 import ./papers { Editions }
 import ./periods { Day, Term }
-import ./samples { order_of }
+import ./samples { order_of, sale_to_courier }
 
 fn approve_in(files: Files, order: Order) -> Approval { order.approve(files.records()) }
 
@@ -15,8 +16,14 @@ test "a row has the sale's terms, as a person would type them" {
   expect row_for(order) == "C-115,Under the Hood,Alder Falls Courier,both,2027-02-01,,none,\n"
 
   limit = each("0", "0.01", "12.5", "100")
-  sale = Sale { ..order.sale, editions: :sunday, term: :days(7), limit: load.parse_limit(limit) }
-  expect row_for(Order { ..order, sale })
+  sale = Sale {
+    ..sale_to_courier(),
+    editions: :sunday,
+    term: :days(7),
+    limit: load.parse_limit(limit),
+  }
+
+  expect row_for(order_of("Under the Hood", sale: sale))
     == "C-115,Under the Hood,Alder Falls Courier,sunday,2027-02-01,2027-02-07,sunday,{limit}\n"
 }
 
@@ -37,11 +44,24 @@ test "the customer's own reference can be used again, unless another paper has i
 }
 
 test "an order is judged by the figures on record now, and not those that it was made with" {
-  var files = samples.texts(), order = order_of("Dollars and Sense")
-  order.sale.limit = 8.17
+  var files = samples.texts()
+  order = order_of("Dollars and Sense", sale: Sale { ..sale_to_courier(), limit: 8.17 })
   _ = approve_in(files, order)
   files.circulation = files.circulation.replace("Courier,Alder,18000", "Courier,Alder,17000")
-  expect approve_in(files, order) fails Refusal.not_available
+  expect approve_in(files, order) fails Refusal.broken_by(Contract { id: "C-111", .. })
+}
+
+test "a promise is judged in its own editions, whichever ones the holder carries" {
+  (carried, promised, rival) = (each(Editions.all), each(Editions.all), each(Editions.all))
+  var files = samples.texts(), order = order_of("Under the Hood")
+  files.contracts.add("C-116,Under the Hood,Harbor City Star,{rival.name},2030-01-01,,none,")
+  order.contract.editions = carried
+  order.contract.promise = Promise { editions: promised, limit: 10 }
+  if (promised, rival) is (:weekday, :sunday) | (:sunday, :weekday) {
+    expect approve_in(files, order).contract == order.contract
+  } else {
+    expect approve_in(files, order) fails Refusal.broken_by(Contract { id: "C-116", .. })
+  }
 }
 
 test "an order is refused if its feature, its customer or one of its editions is gone" {
@@ -80,7 +100,7 @@ test "any reference and terms read back, whatever the names have in them" (
   files = files_with(`"=Say ""Hi"", Piñon"`, `"Star, The",Lake,1,1`)
   before = files.records()
   sale = Sale { customer: before.papers[0], editions, start, term, limit }
-  order = Order { reference, feature: `=SAY "HI", PIÑON`, sale }
+  order = order_of(`=SAY "HI", PIÑON`, reference, sale)
   contracts = order.approve(before).enter(files, before).contracts
   expect Files { ..files, contracts }.records().features[0].contracts == [
     Contract {

@@ -1,3 +1,4 @@
+import ./contracts { Contract }
 import ./samples { order_of }
 
 with Fs, Disk, FileInfo, FileControl = samples.disk_with_records()
@@ -20,7 +21,7 @@ test "recording adds one row, and leaves nothing else in the folder" {
   expect report.syndicate == load.read_folder("records")
   expect io.list_names("records") == ["circulation.csv", "contracts.csv", "features.csv"]
 
-  expect record_hood().outcome is :refused(:not_available) and added() == row
+  expect record_hood().outcome is :refused(:breaks(Contract { id: "C-115", .. })) and added() == row
 }
 
 test "a full disk leaves the file as it was" {

@@ -68,14 +68,13 @@ pub fn retyped(name: Str) -> List<Text> {
 
 pub const tricky_name = "St. Mary's Post-Piñon"
 
-// An order for the Courier, from 2027-02-01 with no end.
-pub fn order_of(feature: Str, reference: Str = "C-115") -> Order {
-  customer = syndicate().papers[0]
-  Order {
-    reference,
-    feature,
-    sale: Sale { customer, editions: :both, start: 20_850, term: :endless },
-  }
+// From 2027-02-01, with no end.
+pub fn sale_to_courier() -> Sale {
+  Sale { customer: syndicate().papers[0], editions: :both, start: 20_850, term: :endless }
+}
+
+pub fn order_of(feature: Str, reference: Str = "C-115", sale: Sale = sale_to_courier()) -> Order {
+  Order { feature, contract: sale.contract(reference) }
 }
 
 pub fn disk_with_records() -> FakeDisk {

@@ -60,14 +60,14 @@ pub fn summary(listing: Listing, sale: Sale) -> Text {
 }
 
 pub fn outcome(order: Order, what: Outcome) -> Text {
+  reference = order.contract.id
   match what {
-    :recorded => "Recorded {order.reference}: {order.feature} for {order.sale.customer.name}."
+    :recorded => "Recorded {reference}: {order.feature} for {order.contract.holder.name}."
     :refused(reason) => "Not recorded: {refusal(order, reason)}."
     :not_written(error) => "Not recorded, since the row can't be written: {error.unquoted()}."
-    :not_synced(error) =>
-      "Recorded {order.reference}, but the disk may not keep it: {error.unquoted()}."
+    :not_synced(error) => "Recorded {reference}, but the disk may not keep it: {error.unquoted()}."
     :unknown(error) =>
-      "{order.reference} may or may not be recorded, so press r to see: {error.unquoted()}."
+      "{reference} may or may not be recorded, so press r to see: {error.unquoted()}."
   }
 }
 
@@ -75,7 +75,7 @@ fn refusal(order: Order, reason: Refusal) -> Text {
   match reason {
     :no_feature => "the files no longer have {order.feature}"
     :no_copies => "the files no longer have that customer's copies for this sale"
-    :not_available => "{order.feature} is no longer available for this sale"
-    :reference_taken(holder) => "{holder} already has the reference {order.reference}"
+    :breaks(_) | :broken_by(_) => "{order.feature} is no longer available for this sale"
+    :reference_taken(holder) => "{holder} already has the reference {order.contract.id}"
   }
 }
