@@ -1,17 +1,20 @@
-// A sale that the salesperson has confirmed, and the row of contracts.csv that records it.
+// A sale or a renewal that the salesperson has confirmed, and the row of contracts.csv that records
+// it.
 import ./contracts { Contract }
 import ./load { Files, Syndicate }
 import ./names
 import ./papers { Edition }
 import ./periods { day_text }
+import ./renewals
 import ./sheet
 
 // The feature and the holder are looked up again by name, since the files may have changed.
-pub data Order { feature: Text, contract: Contract }
+pub data Order { feature: Text, contract: Contract, is_renewal: Bool = false }
 
 pub type Refusal =
   | no_feature
-  | no_copies  // The customer is gone, or has no copies in one of the sale's editions.
+  | no_copies  // The customer is gone, or has no copies in one of the order's editions.
+  | old_row_changed
   | breaks(Contract)
   | broken_by(Contract)
   | reference_taken(holder: Text)
@@ -44,6 +47,16 @@ pub fn Order.approve(self, syndicate: Syndicate) -> Approval {
     }
   }
 
+  // A renewal follows a row in these records, with no day between them and on the same terms.
+  claim if succeeds and @is_renewal {
+    any row in syndicate.features[result.place].contracts {
+      row.holder.name == result.contract.holder.name
+        and row.editions == result.contract.editions
+        and row.promise == result.contract.promise
+        and row.period.last + 1 == result.contract.period.first
+    }
+  }
+
   // No other paper has its reference.
   claim if succeeds {
     other_holder(syndicate, @contract.id, result.contract.holder.name) is none
@@ -56,7 +69,12 @@ pub fn Order.approve(self, syndicate: Syndicate) -> Approval {
   if not holder.prints(@contract.editions) { fail Refusal.no_copies }
 
   contract = Contract { ..@contract, holder }
-  for signed in syndicate.features[place].contracts {
+  rows = syndicate.features[place].contracts
+  if @is_renewal and not rows.any(row => renewals.continues(contract, row)) {
+    fail Refusal.old_row_changed
+  }
+
+  for signed in rows {
     if signed.is_broken_by(contract) { fail Refusal.breaks(signed) }
     if contract.is_broken_by(signed) { fail Refusal.broken_by(signed) }
   }

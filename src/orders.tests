@@ -79,6 +79,34 @@ test "an order is refused if its feature, its customer or one of its editions is
   panic("it was approved")
 }
 
+const dewey = "C-110,Dewey & Decimal,Alder Falls Courier,both,2026-01-01,2028-12-31,both,20"
+
+// Makes the Courier's renewal from the sample, and judges it once the old row has become `row`.
+fn renew_over(row: Str) -> Approval {
+  var files = samples.texts()
+  feature = files.records().features[3]
+  contract = renewals.renew(feature.contracts, sale_to_courier())
+  files.contracts = files.contracts.replace(dewey, row)
+  approve_in(files, Order { feature: feature.name, contract, is_renewal: true })
+}
+
+test "a renewal is refused once the files have no row that it continues" {
+  (before, after) = each(
+    (dewey, ""),
+    ("2028-12-31", each("2028-12-30", "2029-01-01", "")),
+    ("Dewey & Decimal", "Under the Hood"),
+    ("Alder Falls Courier", "Granite Ledger"),
+    ("Courier,both", "Courier,sunday"),
+    ("both,20\n", each("sunday,20\n", "both,20.01\n", "none,\n")),
+  )
+  expect renew_over("{dewey}\n".replace(before, after)) fails Refusal.old_row_changed
+}
+
+test "a renewal still continues a row whose reference, start or spelling was corrected" {
+  (before, after) = each(("C-110", "C-9"), ("2026-01", "2026-02"), ("Alder Falls", "ALDER  FALLS"))
+  expect renew_over(dewey.replace(before, after)) == renew_over(dewey)
+}
+
 fn files_with(feature: Str, figures: Str) -> Files {
   Files {
     features: "feature,kind\n{feature},comic",

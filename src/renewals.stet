@@ -83,3 +83,11 @@ pub fn renew(rows: [Contract], sale: Sale) -> Contract {
   if last + length > end_of_calendar { fail NothingToRenew.past_the_calendar(row.id) }
   Contract { ..row, period: Period { first: last + 1, last: last + length } }
 }
+
+// Whether `renewal` takes over from `row`, on the same terms and with no day between them.
+pub fn continues(renewal: Contract, row: Contract) -> Bool {
+  renewal.period.first == row.period.last + 1
+    and renewal.holder.name == row.holder.name
+    and renewal.editions == row.editions
+    and renewal.promise == row.promise
+}

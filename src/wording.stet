@@ -1,6 +1,7 @@
 // The phrases that describe a sale, what's in its way, and what became of recording it.
 import ./catalog { Listing }
-import ./contracts { Sale }
+import ./contracts { Contract, Sale }
+import ./names
 import ./orders { Order, Refusal }
 import ./overlap { Percent }
 import ./periods { Period, day_text }
@@ -60,22 +61,36 @@ pub fn summary(listing: Listing, sale: Sale) -> Text {
 }
 
 pub fn outcome(order: Order, what: Outcome) -> Text {
-  reference = order.contract.id
+  var sold = copy order.contract.id
+  if order.is_renewal { sold.add(" through {day_text(order.contract.period.last)}") }
   match what {
-    :recorded => "Recorded {reference}: {order.feature} for {order.contract.holder.name}."
+    :recorded => "Recorded {sold}: {order.feature} for {order.contract.holder.name}."
     :refused(reason) => "Not recorded: {refusal(order, reason)}."
     :not_written(error) => "Not recorded, since the row can't be written: {error.unquoted()}."
-    :not_synced(error) => "Recorded {reference}, but the disk may not keep it: {error.unquoted()}."
-    :unknown(error) =>
-      "{reference} may or may not be recorded, so press r to see: {error.unquoted()}."
+    :not_synced(error) => "Recorded {sold}, but the disk may not keep it: {error.unquoted()}."
+    :unknown(error) => "{sold} may or may not be recorded, so press r to see: {error.unquoted()}."
   }
 }
 
 fn refusal(order: Order, reason: Refusal) -> Text {
   match reason {
     :no_feature => "the files no longer have {order.feature}"
+    :no_copies if order.is_renewal =>
+      "the files don't have that customer's copies in every edition of the renewal"
     :no_copies => "the files no longer have that customer's copies for this sale"
+    :old_row_changed => "the row that was being renewed has been changed or removed"
+    :breaks(signed) if order.is_renewal => if names.are_same(
+      signed.holder.name, order.contract.holder.name,
+    ) {
+      "the customer has already bought it, under {cite(signed)}"
+    } else {
+      "the renewal would break {signed.holder.name}'s {cite(signed)}"
+    }
+    :broken_by(signed) if order.is_renewal =>
+      "the renewal's promise would be broken by {signed.holder.name}'s {cite(signed)}"
     :breaks(_) | :broken_by(_) => "{order.feature} is no longer available for this sale"
     :reference_taken(holder) => "{holder} already has the reference {order.contract.id}"
   }
 }
+
+fn cite(contract: Contract) -> Text { "contract {contract.id} ({dates(contract.period)})" }
