@@ -1,6 +1,6 @@
 // What the salesperson has chosen so far. This module knows nothing about drawing or keys.
 import ./catalog { Catalog, Listing, Status }
-import ./contracts { Sale }
+import ./contracts { Contract, Sale }
 import ./explanation { Line }
 import ./load { Syndicate }
 import ./names
@@ -8,6 +8,8 @@ import ./orders { Order }
 import ./overlap { Percent }
 import ./papers { Editions }
 import ./periods { Day, DayCount, Term }
+import ./renewals
+import ./wording
 
 // 13, 26, 52, 104 and 156 weeks.
 const usual_terms: [DayCount] = [91, 182, 364, 728, 1_092]
@@ -44,8 +46,15 @@ pub table Question | title: Str              | hint: Str {
   name_part        | "Find"                  | "Part of a name"
 }
 
-// A question that's waiting for a typed answer.
-pub data Prompt { question: Question, typed: Text = "" }
+// A question that's waiting for a typed answer. A reference is for `renewal` if there is one, and
+// otherwise for the sale on the screen.
+pub data Prompt { question: Question, typed: Text = "", renewal: Order? = none }
+
+// Asks for the order's reference, with the one that it has already typed.
+pub fn Prompt.for_order(order: Order) -> Prompt {
+  renewal: Order? = if order.is_renewal { order } else { none }
+  Prompt { question: :reference, typed: order.contract.id, renewal }
+}
 
 type Refusal { message: Text }
 
@@ -61,7 +70,7 @@ pub type App {
   pub paper_row: Size = 0,
   pub readonly visit: Visit? = none,
   pub prompt: Prompt? = none,
-  // A sale that has just been confirmed, for main to take and record.
+  // A sale or a renewal that has just been confirmed, for main to take and record.
   pub order: Order? = none,
   pub last_search: Text = "",
   pub notice: Text = "",
@@ -224,6 +233,17 @@ pub fn App.ask_for_reference(edit self) {
   }
 }
 
+pub fn App.offer_renewal(edit self) {
+  visit = @visit else return
+  feature = visit.selected()?.feature else return
+  contract = renewals.renew(feature.contracts, visit.catalog.sale) catch reason {
+    @notice = wording.nothing_to_renew(feature.name, visit.catalog.sale, reason)
+    return
+  }
+
+  @prompt = Prompt.for_order(Order { feature: feature.name, contract, is_renewal: true })
+}
+
 // An answer that's refused stays in the prompt, to be corrected.
 pub fn App.submit(edit self) {
   claim @term == old @term or (old self).prompt?.question == :last_day
@@ -276,6 +296,11 @@ fn App.set_limit(edit self, limit: Percent?) {
 
 fn App.confirm(edit self, reference: Str) {
   if reference.is_empty() { fail Refusal { message: "The reference can't be blank." } }
+  if @prompt?.renewal is some(renewal) {
+    @order = Order { ..renewal, contract: Contract { ..renewal.contract, id: reference } }
+    return
+  }
+
   visit = @visit else return
   listing = visit.selected() else return
   @order = Order { feature: listing.feature.name, contract: visit.catalog.sale.contract(reference) }

@@ -52,9 +52,7 @@ fn record(edit app: App, folder: Path, order: Order) {
 
   app.reload(report.syndicate)
   app.notice = wording.outcome(order, report.outcome)
-  if report.outcome is :refused(:reference_taken(_)) {
-    app.prompt = Prompt { question: :reference, typed: order.contract.id }
-  }
+  if report.outcome is :refused(:reference_taken(_)) { app.prompt = Prompt.for_order(order) }
 }
 
 // Takes over the terminal, runs the view until it ends, and then puts the terminal back.

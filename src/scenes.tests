@@ -35,3 +35,16 @@ pub type Rows = Int where 1 <= it <= 40
 pub fn add_row(name: Str, row: [u8]) {
   scenarios.write_file("records/{name}", concat([samples.text(name), row]))
 }
+
+pub fn contracts() -> Text {
+  scenarios.read_file("records/contracts.csv") else panic("it's gone")
+}
+
+// Returns the rows that follow the sample's. All else has to be as it was.
+pub fn added() -> Text {
+  for name in ["features.csv", "circulation.csv"] {
+    expect scenarios.read_file("records/{name}") == samples.text(name)
+  }
+
+  contracts().strip_prefix(samples.text("contracts.csv")) else panic("earlier rows have changed")
+}

@@ -6,22 +6,9 @@ import tasks
 import server/scenarios { HostProcess }
 import ./main
 import ./samples
-import ./scenes { add_row, copy_sample, press, start, start_on_sample }
+import ./scenes { add_row, added, contracts, copy_sample, press, start, start_on_sample }
 
 const escape = "\x1b"
-
-fn contracts() -> Text {
-  scenarios.read_file("records/contracts.csv") else panic("it's gone")
-}
-
-// Returns the rows that follow the sample's. All else has to be as it was.
-fn added() -> Text {
-  for name in ["features.csv", "circulation.csv"] {
-    expect scenarios.read_file("records/{name}") == samples.text(name)
-  }
-
-  contracts().strip_prefix(samples.text("contracts.csv")) else panic("earlier rows have changed")
-}
 
 // The catalog's row for a feature, with single spaces.
 fn row_of(feature: Str, screen: Str) -> Text {

@@ -1,6 +1,6 @@
 // Chooses the screen, and handles the keys that work on all of them.
 import extra/term_ui as ui
-import ./app { App, Question }
+import ./app { App, Prompt }
 import ./screens/customers
 import ./screens/feature
 import ./screens/listings
@@ -28,6 +28,7 @@ pub fn show(edit app: App) {
   }
 
   if app.visit is not none and ui.is_pressed(:char('w'), help: "record") { app.ask_for_reference() }
+  if app.visit is not none and ui.is_pressed(:char('c'), help: "renew") { app.offer_renewal() }
   if app.visit?.opened is none {
     if ui.is_pressed(:char('/'), help: "find") { app.ask(:name_part) }
     if not app.last_search.is_empty() and ui.is_pressed(:char('n'), help: "next") {
@@ -38,7 +39,7 @@ pub fn show(edit app: App) {
   if app.visit is not none and ui.is_pressed(:escape, help: "back") { app.go_back() }
   if ui.is_pressed(:char('q'), help: "quit") { ui.quit() }
   if not app.notice.is_empty() { ui.text(app.notice, style: styles.warning) }
-  if app.prompt is some(prompt) { ask(edit app, prompt.question) } else { ui.key_help() }
+  if app.prompt is some(prompt) { ask(edit app, prompt) } else { ui.key_help() }
 }
 
 // A mistake may quote a cell of any length, so the height is limited to leave room for the records.
@@ -48,9 +49,16 @@ fn warn_of_old_records(mistake: Str) {
   })
 }
 
-fn ask(edit app: App, question: Question) {
-  ui.dialog("prompt", question.title, gap: 1, () => {
-    if question is :reference and app.visit is some(visit) { terms.show_in_full(visit) }
+fn ask(edit app: App, asked: Prompt) {
+  question = asked.question
+  title = if asked.renewal is none { question.title } else { "Record this renewal" }
+  ui.dialog("prompt", title, gap: 1, () => {
+    if asked.renewal is some(order) {
+      terms.show_renewal(order)
+    } else if question is :reference and app.visit is some(visit) {
+      terms.show_in_full(visit)
+    }
+
     edit prompt = app.prompt else return
     if ui.text_input("answer", edit prompt.typed, placeholder: question.hint) { app.submit() }
     if ui.is_pressed(:escape, help: "cancel") { app.prompt = none }

@@ -6,6 +6,7 @@ import ./orders { Order, Refusal }
 import ./overlap { Percent }
 import ./periods { Period, day_text }
 import ./recording { Outcome }
+import ./renewals { NothingToRenew }
 
 pub fn percent(share: Percent) -> Text { "{share.text().without_trailing_zeros()}%" }
 
@@ -30,7 +31,33 @@ pub fn sale_dates(sale: Sale) -> Text {
 
 pub fn promise(sale: Sale) -> Text {
   limit = sale.limit else return "none"
-  "exclusive, with a limit of {percent(limit)}"
+  exclusive(limit)
+}
+
+fn exclusive(limit: Percent) -> Text { "exclusive, with a limit of {percent(limit)}" }
+
+pub fn renewal_dates(renewal: Contract) -> Text {
+  "{dates(renewal.period)} ({renewals.length / 7} weeks)"
+}
+
+pub fn renewal_promise(renewal: Contract) -> Text {
+  promised = renewal.promise else return "none"
+  only = if promised.editions is :both { "" } else { " only" }
+  "{exclusive(promised.limit)},\nfor {promised.editions.title} editions{only}"
+}
+
+pub fn nothing_to_renew(feature: Str, sale: Sale, reason: NothingToRenew) -> Text {
+  why: Text = match reason {
+    :no_contract => "{sale.customer.name} has no contract for {feature}"
+    :only_other_editions =>
+      "{sale.customer.name} has no contract for {feature} in {sale.editions.title} editions"
+    :no_end(id) => "contract {id} has no end"
+    :ended(id, last) => "contract {id} ended on {day_text(last)}, before the sale's first day"
+    :past_the_calendar(id) =>
+      "{renewals.length / 7} more weeks of contract {id} would pass the end of the calendar"
+  }
+
+  "Nothing to renew: {why}."
 }
 
 // A few words for a listing's row in the catalog.

@@ -1,6 +1,7 @@
 // The panel that says which sale is being judged, and the keys that change it.
 import extra/term_ui as ui
 import ../app { App, Visit }
+import ../orders { Order }
 import ../wording
 import ./styles
 
@@ -32,6 +33,16 @@ pub fn show_in_full(visit: Visit) {
     entry("Editions", sale.editions.title)
     entry("Runs", wording.sale_dates(sale))
     entry("Promise", wording.promise(sale))
+  })
+}
+
+pub fn show_renewal(order: Order) {
+  ui.column(() => {
+    entry("Feature", order.feature)
+    entry("Customer", order.contract.holder.name)
+    entry("Editions", order.contract.editions.title)
+    entry("Runs", wording.renewal_dates(order.contract))
+    entry("Promise", wording.renewal_promise(order.contract))
   })
 }
 

@@ -1,0 +1,169 @@
+// These tests renew contracts with the real main, on a simulated machine.
+import server/scenarios { HostProcess }
+import ./main
+import ./scenes { add_row, added, copy_sample, press, start, start_on_sample }
+
+const escape = "\x1b"
+const clear = "\x15"  // Ctrl-U
+
+const to_dewey = "\r/dewey\r"
+const dewey_terms = "Dewey & Decimal,Alder Falls Courier,both,2029-01-01,2029-12-30,both,20\n"
+
+fn start_with(rows: Str) -> HostProcess {
+  copy_sample()
+  add_row("contracts.csv", rows)
+  start()
+}
+
+// The screen's words, without its borders and line breaks.
+fn words(screen: Str) -> Text { screen.replace("│", " ").words().list().join(" ") }
+
+test "a renewal is shown and recorded, and can be renewed in turn from its page" with scenarios {
+  scenarios.run(main.main, autostart: false, () => {
+    program = start_on_sample()
+    asked = press(program, "{to_dewey}c")
+    for shown in [
+      "╭ Record this renewal ",
+      "│ Feature   Dewey & Decimal ",
+      "│ Customer  Alder Falls Courier ",
+      "│ Editions  weekday and Sunday                   │",
+      "│ Runs      2029-01-01 to 2029-12-30 (52 weeks)  │",
+      "│ Promise   exclusive, with a limit of 20%,      │",
+      "│           for weekday and Sunday editions      │",
+      "C-110 ",
+    ] {
+      expect asked.contains(shown)
+    }
+
+    expect added() == ""
+    expect press(program, "\r")
+      .contains("Recorded C-110 through 2029-12-30: Dewey & Decimal for Alder Falls Courier.")
+    expect added() == "C-110,{dewey_terms}"
+
+    page = press(program, "\r")
+    expect page.count("Alder Falls Courier, contract C-110") == 2
+    expect page.contains("This sale could start on 2029-12-31.")
+    expect press(program, "c\r").contains("3 contracts in the way")
+    expect added().lines()[1..]
+      == ["C-110,Dewey & Decimal,Alder Falls Courier,both,2029-12-31,2030-12-29,both,20"]
+  })
+}
+
+test "a renewal under a new reference keeps the feature from a rival" with scenarios {
+  scenarios.run(main.main, autostart: false, () => {
+    program = start_on_sample()
+    expect words(press(program, "\r")).contains("Soon free Gravel Road")
+    _ = press(program, escape)
+    _ = press(program, "/bugle\r\r/gravel\rc\x7f\x7f15\r")
+    expect added() == "C-115,Gravel Road,Birchwood Bugle,weekday,2027-03-01,2028-02-27,weekday,25\n"
+
+    _ = press(program, escape)
+    page = press(program, "/courier\r\r/gravel\r\r")
+    expect page.contains("Blocked: 2 contracts in the way. This sale could start on 2028-02-28.")
+    expect page.contains("contract C-104") and page.contains("contract C-115")
+  })
+}
+
+test "the sale on the screen plays no part in a renewal, and stays as it was" with scenarios {
+  scenarios.run(main.main, autostart: false, () => {
+    screen = words(press(start_on_sample(), "/tide\r\rx50\rl2027-06-30\r/second\rc\r"))
+    expect added()
+      == "C-112,Second Helpings,Tidewater Times,sunday,2027-04-15,2028-04-12,sunday,10\n"
+    expect screen.contains("Editions weekday and Sunday e editions")
+    expect screen.contains("Runs 2027-02-01 to 2027-06-30 (150 days)")
+    expect screen.contains("Promise exclusive, with a limit of 50%")
+  })
+}
+
+const gardener = "C-115,The Patient Gardener,Granite Ledger"
+
+test "e chooses between a weekday row and a Sunday row" with scenarios {
+  scenarios.run(main.main, autostart: false, () => {
+    rows = """
+      {gardener},weekday,2026-07-01,2027-06-30,none,
+      {gardener},sunday,2026-07-01,2027-06-30,sunday,12.5
+
+      """
+    program = start_with(rows)
+    _ = press(program, "/ledger\r\r/patient\rc\r")
+    sunday = "{gardener},sunday,2027-07-01,2028-06-28,sunday,12.5\n"
+    expect added() == rows + sunday
+    expect press(program, "ec").contains("│ Promise   none                                 │")
+    _ = press(program, "\r")
+    expect added() == "{rows}{sunday}{gardener},weekday,2027-07-01,2028-06-28,none,\n"
+  })
+}
+
+test "a promise for Sundays alone is shown and renewed as one row" with scenarios {
+  scenarios.run(main.main, autostart: false, () => {
+    row = "{gardener},both,2026-07-01,2027-06-30,sunday,10\n"
+    program = start_with(row)
+    asked = press(program, "/ledger\r\r/patient\rc")
+    expect asked.contains("│ Editions  weekday and Sunday                   │")
+    expect asked.contains("a limit of 10%,") and asked.contains("for Sunday editions only")
+    _ = press(program, "\r")
+    expect added() == "{row}{gardener},both,2027-07-01,2028-06-28,sunday,10\n"
+  })
+}
+
+test "c says why there's nothing to renew" with scenarios {
+  scenarios.run(main.main, autostart: false, () => {
+    row = "{gardener},both,2026-07-01,9999-01-02,none,\n"
+    (keys, why) = each(
+      ("\r/barnacle", "Alder Falls Courier has no contract for Barnacle Bay."),
+      (
+        "/tide\r\re/second",
+        "Tidewater Times has no contract for Second Helpings in weekday editions.",
+      ),
+      ("/star\r\r/marm", "contract C-103 has no end."),
+      ("/star\r\r/hood", "contract C-114 ended on 2025-12-31, before the sale's first day."),
+      (
+        "/ledger\r\r/patient",
+        "52 more weeks of contract C-115 would pass the end of the calendar.",
+      ),
+    )
+    screen = words(press(start_with(row), "{keys}\r{each("", "\r")}c"))
+    expect screen.contains("Nothing to renew: {why}") and not screen.contains("Record this")
+    expect added() == row
+  })
+}
+
+test "a row that ends on the sale's first day can be renewed" with scenarios {
+  scenarios.run(main.main, autostart: false, () => {
+    _ = press(start_on_sample(), "/star\r\rf2025-12-31\r/hood\rc\r")
+    expect added()
+      == "C-114,Under the Hood,Harbor City Star,weekday,2026-01-01,2026-12-30,weekday,5\n"
+  })
+}
+
+test "Escape cancels a renewal, and a refused reference can be corrected" with scenarios {
+  scenarios.run(main.main, autostart: false, () => {
+    program = start_on_sample()
+    before = press(program, "{to_dewey}{each("", "\r")}")
+    expect press(program, "c{escape}") == before
+
+    _ = press(program, "c")
+    for (typed, refusal) in [
+      ("", "The reference can't be blank."),
+      ("c-101", "Harbor City Star already has the reference c-101."),
+    ] {
+      screen = press(program, "{clear}{typed}\r")
+      expect screen.contains(refusal) and screen.contains("2029-01-01 to 2029-12-30")
+      expect added() == ""
+    }
+
+    expect press(program, "{clear}C-115\r").contains("Recorded C-115 through 2029-12-30")
+    expect added() == "C-115,{dewey_terms}"
+  })
+}
+
+test "the help line has every key on a terminal of 80 columns" with scenarios {
+  scenarios.run(main.main, autostart: false, () => {
+    program = start_on_sample()
+    expect not press(program, "c").contains("renew")
+    screen = press(program, "{to_dewey}{each("", "\r")}")
+    for help in ["w record", "c renew", "back", "q quit", "r reload"] {
+      expect screen.contains(help)
+    }
+  })
+}
