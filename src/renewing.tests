@@ -1,7 +1,13 @@
 // These tests renew contracts with the real main, on a simulated machine.
+import sim
+import tasks
 import server/scenarios { HostProcess }
 import ./main
-import ./scenes { add_row, added, copy_sample, press, start, start_on_sample }
+import ./samples
+import ./scenes {
+  add_row, added, contracts, copy_sample, expect_turns_taken, press, run_with, start,
+  start_on_sample,
+}
 
 const escape = "\x1b"
 const clear = "\x15"  // Ctrl-U
@@ -165,5 +171,111 @@ test "the help line has every key on a terminal of 80 columns" with scenarios {
     for help in ["w record", "c renew", "back", "q quit", "r reload"] {
       expect screen.contains(help)
     }
+  })
+}
+
+test "a renewal that would break a rule is refused at Enter, with the reason" with scenarios {
+  scenarios.run(main.main, autostart: false, () => {
+    (keys, row, why) = each(
+      (
+        "/bugle\r\r/capitol\r",
+        "",
+        "the renewal's promise would be broken by Harbor City Star's contract C-109 (2027-04-01 to",
+      ),
+      (
+        to_dewey,
+        "C-115,Dewey & Decimal,Birchwood Bugle,weekday,2029-12-30,,weekday,25",
+        "the renewal would break Birchwood Bugle's contract C-115 (from 2029-12-30, with no end).",
+      ),
+      (
+        "\re/dewey\r",
+        "C-115,Dewey & Decimal,Alder Falls Courier,sunday,2029-06-01,2029-06-30,none,",
+        "the customer has already bought it, under contract C-115 (2029-06-01 to 2029-06-30).",
+      ),
+      (
+        "/bugle\r\r/patient\r",
+        "C-115,The Patient Gardener,Birchwood Bugle,both,2026-07-01,2027-06-30,none,",
+        "the files don't have that customer's copies in every edition of the renewal.",
+      ),
+      (
+        to_dewey,
+        "C-110,Night Shift,Granite Ledger,both,2020-01-01,2020-12-31,none,",
+        "Granite Ledger already has the reference C-110.",
+      ),
+    )
+    program = start_with(row)
+    expect press(program, "{keys}c").contains("Record this renewal")
+    expect words(press(program, "\r")).contains("Not recorded: {why}") and added() == row
+  })
+}
+
+test "a renewal is judged on the files as they are at Enter" with scenarios {
+  scenarios.run(main.main, autostart: false, () => {
+    program = start_on_sample()
+    _ = press(program, "{to_dewey}c")
+    (before, after, shown) = each(
+      ("2028-12-31", "2028-11-30", "the row that was being renewed has been changed or removed."),
+      ("2028-12-31", "2028-12-32", "Not reloaded"),
+      (
+        "C-111",
+        "C-115,Dewey & Decimal,Harbor City Star,both,2029-06-01,,none,\nC-111",
+        "broken by",
+      ),
+    )
+    edited = samples.text("contracts.csv").replace(before, after)
+    scenarios.write_file("records/contracts.csv", edited)
+    screen = words(press(program, "\r"))
+    expect screen.contains("Not recorded") and screen.contains(shown) and contracts() == edited
+  })
+}
+
+test "a corrected reference doesn't record a renewal whose old row has changed since"
+    with scenarios {
+  scenarios.run(main.main, autostart: false, () => {
+    program = start_on_sample()
+    expect press(program, "{to_dewey}c{clear}C-101\r").contains("already has the reference")
+    edited = samples.text("contracts.csv").replace("2028-12-31,both,20", "2028-12-31,both,10")
+    scenarios.write_file("records/contracts.csv", edited)
+    expect press(program, "{clear}C-115\r").contains("has been changed") and contracts() == edited
+  })
+}
+
+test "w records the sale on the screen after a renewal, whatever became of that" with scenarios {
+  scenarios.run(main.main, autostart: false, () => {
+    program = start_on_sample()
+    _ = press(program, "{to_dewey}c")
+    _ = press(program, each(escape, "{clear}C-101\r{escape}", "\r"))
+    expect press(program, "f2031-01-01\rw").contains("Record this sale")
+    _ = press(program, "C-115\r")
+    expect added().ends_with("C-115,Dewey & Decimal,Alder Falls Courier,both,2031-01-01,,none,\n")
+  })
+}
+
+test "a renewal takes turns with a colleague's that's confirmed at the same moment" with scenarios {
+  set_time_limit(120s)
+  scenarios.run(main.main, autostart: false, () => {
+    copy_sample()
+    renewal = "C-110,{dewey_terms.trim()}"
+    (keys, row, clash) = each(
+      ("{to_dewey}c", renewal, some("has already bought it")),
+      (
+        "/star\r\rf2029-06-01\r/dewey\rwC-116",
+        "C-116,Dewey & Decimal,Harbor City Star,both,2029-06-01,,none,",
+        some("Not recorded: "),
+      ),
+      (
+        "/tide\r\r/second\rc",
+        "C-112,Second Helpings,Tidewater Times,sunday,2027-04-15,2028-04-12,sunday,10",
+        none,
+      ),
+    )
+    orders: [(HostProcess, Str)] = [(run_with("{to_dewey}c"), renewal), (run_with(keys), row)]
+    sim.set_max_delay(200ms)  // Longer pauses could rightly add up to a busy file.
+    simulate(only: [], () => {
+      for (program, _) in orders { program.type_text("\r") }
+      _ = tasks.sleep(1m)
+    })
+
+    expect_turns_taken(orders, clash)
   })
 }

@@ -48,3 +48,27 @@ pub fn added() -> Text {
 
   contracts().strip_prefix(samples.text("contracts.csv")) else panic("earlier rows have changed")
 }
+
+// Types the keys into a new run of the program.
+pub fn run_with(keys: Str) -> HostProcess {
+  program = scenarios.start_command("records --start 2027-02-01", has_terminal: true)
+  _ = press(program, keys)
+  program
+}
+
+// The file has just the rows that were confirmed, and only a clash keeps one out.
+pub fn expect_turns_taken(sales: [(HostProcess, Str)], clash: Str?) {
+  _ = tasks.sleep(1m)
+  var confirmed = List<Text>()
+  for (program, row) in sales {
+    screen = press(program, "")
+    if screen.contains("Recorded C-11") {
+      confirmed.push(row)
+    } else {
+      expect clash is some(message) and screen.contains(message)
+    }
+  }
+
+  expect confirmed.size == if clash is none { 2 } else { 1 }
+  expect added().lines().map(line => "{line}").sorted() == confirmed.sorted()
+}

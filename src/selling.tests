@@ -6,7 +6,10 @@ import tasks
 import server/scenarios { HostProcess }
 import ./main
 import ./samples
-import ./scenes { add_row, added, contracts, copy_sample, press, start, start_on_sample }
+import ./scenes {
+  add_row, added, contracts, copy_sample, expect_turns_taken, press, run_with, start,
+  start_on_sample,
+}
 
 const escape = "\x1b"
 
@@ -181,13 +184,6 @@ test "if contracts.csv can't be written, the screen says why, and all else works
   })
 }
 
-// Types the keys into a new run of the program.
-fn run_with(keys: Str) -> HostProcess {
-  program = scenarios.start_command("records --start 2027-02-01", has_terminal: true)
-  _ = press(program, keys)
-  program
-}
-
 const courier_sale = "\rx10\r/patient\rwC-115"
 const courier_row = "C-115,The Patient Gardener,Alder Falls Courier,both,2027-02-01,,both,10"
 
@@ -206,23 +202,6 @@ const other_sales: [(Str, Str, Str?)] = [
   ),
   (courier_sale, courier_row, "is no longer available"),
 ]
-
-// The file has just the rows that were confirmed, and only a clash keeps one out.
-fn expect_turns_taken(sales: [(HostProcess, Str)], clash: Str?) {
-  _ = tasks.sleep(1m)
-  var confirmed = List<Text>()
-  for (program, row) in sales {
-    screen = press(program, "")
-    if screen.contains("Recorded C-11") {
-      confirmed.push(row)
-    } else {
-      expect clash is some(message) and screen.contains(message)
-    }
-  }
-
-  expect confirmed.size == if clash is none { 2 } else { 1 }
-  expect added().lines().map(line => "{line}").sorted() == confirmed.sorted()
-}
 
 // Confirms the Courier's sale, and calls `interrupt` before one of its file operations. The test is
 // run once for each of those, and then gets none.
