@@ -42,9 +42,12 @@ try:
     press(terminal, b"\r", b"could promise is 0.63%")
     press(terminal, b"x0.63\r", b"would honor")
     press(terminal, b"wN-1\r", b"Recorded N-1")
+    press(terminal, b"c", b"2028-09-28 (52 weeks)")
+    press(terminal, b"\r", b"Recorded N-1 through 2028-09-28")
     with open("contracts.csv") as file:
         assert file.read().endswith(
             ",20\nN-1,Strip 0,Paper 0,weekday,2027-02-01,2027-09-30,weekday,0.63\n"
+            "N-1,Strip 0,Paper 0,weekday,2027-10-01,2028-09-28,weekday,0.63\n"
         )
     with open("circulation.csv", "a") as file:
         file.write("\nPaper 1,Parish 3199,1,1")
