@@ -102,6 +102,14 @@ spec fn can_be_judged(sale: Sale, syndicate: Syndicate) -> Bool {
     and any paper in syndicate.papers { identical(paper, sale.customer) }
 }
 
+// Whether the sale has the editions, dates and promise that it had before, unless it's over.
+pub spec fn App.keeps_sale_of(self, before: App) -> Bool {
+  @start == before.start
+    and @term == before.term
+    and @limit == before.limit
+    and (@visit is none or @visit?.catalog.sale.editions == before.visit?.catalog.sale.editions)
+}
+
 pub fn App.new(take syndicate: Syndicate, start: Day) -> App {
   App { syndicate: Frozen.of(syndicate), start }
 }
@@ -234,6 +242,8 @@ pub fn App.ask_for_reference(edit self) {
 }
 
 pub fn App.offer_renewal(edit self) {
+  claim identical(@visit, old @visit) and @keeps_sale_of(old self)
+
   visit = @visit else return
   feature = visit.selected()?.feature else return
   contract = renewals.renew(feature.contracts, visit.catalog.sale) catch reason {
@@ -248,6 +258,9 @@ pub fn App.offer_renewal(edit self) {
 pub fn App.submit(edit self) {
   claim @term == old @term or (old self).prompt?.question == :last_day
   claim @limit == old @limit or (old self).prompt?.question == :limit
+  claim if (old self).prompt?.question == :reference {
+    identical(@visit, old @visit) and @keeps_sale_of(old self)
+  }
 
   prompt = @prompt else return
   answer = copy prompt.typed.trim()
@@ -341,6 +354,7 @@ fn next_match(listed: [Text], wanted: Str, row: Size) -> Size? {
 pub fn App.reload(edit self, take syndicate: Syndicate) {
   claim identical(@syndicate.value, old syndicate)
   claim @reload_mistake is none
+  claim @keeps_sale_of(old self)
 
   same_paper = if @syndicate.papers.get(@paper_row) is some(selected) {
     syndicate.papers.find_where(paper => names.are_same(paper.name, selected.name))

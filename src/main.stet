@@ -43,6 +43,7 @@ fn reload(edit app: App, folder: Path) {
 
 fn record(edit app: App, folder: Path, order: Order) {
   claim (app.reload_mistake is none) == (recording.record returned _)
+  claim app.keeps_sale_of(old app)
 
   report = recording.record(folder, order) catch e {
     app.fail_reload("{e}")
