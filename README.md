@@ -44,6 +44,15 @@ A feature that's soon free is marked "(your promise)" if nothing else is in its 
 
 The sale is judged again on the files as they are when you press Enter. If they have a mistake, the feature is no longer available or the row can't be written, the screen says so and nothing changes.
 
+### Renewing a contract
+`c`, on a feature or its page, continues the customer's contract for 52 more weeks. For the Courier, press `/`, type `dewey`, press Enter and then `c`. Check the terms, keep or change the old reference, and press Enter. contracts.csv gains:
+
+    C-110,Dewey & Decimal,Alder Falls Courier,both,2029-01-01,2029-12-30,both,20
+
+Of the customer's rows for the feature that carry any of the sale's editions, it takes the one that ends last, and on a tie the one lower in the file. So `e` chooses between a weekday row and a Sunday row. The renewal starts the day after that row ends, and has its editions and its promise. The term and the limit on your screen play no part.
+
+There's nothing to renew if the customer has no such row, if that row has no end or ended before the sale's first day, or if 52 more weeks would pass the end of the calendar. At Enter a renewal is judged like a sale, on the files as they are. It's refused if a contract is in its way, or if the old row's end or terms have changed.
+
 ### Sharing the folder
 Recording saves a new contracts.csv in place of the old one, with the same permissions, so you need to be able to write both the file and its folder. Colleagues who record with this program on the same machine take turns. That isn't promised between different machines that share a network drive.
 
@@ -64,6 +73,7 @@ At first the sale is for every edition that the customer prints, starts today or
 | `f` `l` | Type the sale's first or last day |
 | `x` | Type the limit to promise, as in contracts.csv, or nothing for no promise |
 | `w` | Record the sale of an available feature |
+| `c` | Renew the customer's contract for the feature, for 52 weeks |
 | `r` | Read the files again. If they have a mistake, you keep the earlier records, under a warning that stays until they load |
 | `q` | Quit |
 
@@ -110,13 +120,15 @@ Each of these loads without a warning, and can get a feature offered to a rival.
 
 **An opened feature's page** has a section for every contract in the way, and for no other. It has the lowest limit, if there is one. A section gives a reason for just the editions in the way, and gives the contract's own terms and your promise each exactly when it's a reason. For a rival, it lists every county where both papers sell, with the copies on record, and those add up to the shared copies. The proof stops at the page's lines. The wording of its headings and sentences, with the dates and figures in them, is only tested.
 
-**Recording.** A sale is only approved if it breaks none of the feature's contracts, none of them breaks its promise, and no other paper has its reference. The approved contract has the order's reference, feature, customer, editions, dates and promise. The program's only write is to replace a file with one that starts with its old bytes. Those old bytes are the contracts that the sale was approved on, and a refused sale writes nothing. That the new row reads back as the approved contract, with all other records the same, is checked on every recording before it's saved.
+**Recording.** A sale or a renewal is only approved if it breaks none of the feature's contracts, none of them breaks its promise, and no other paper has its reference. The approved contract has the order's reference, feature, customer, editions, dates and promise. For a sale, a contract counts as in the way here exactly when it does in the catalog. The program's only write is to replace a file with one that starts with its old bytes. Those old bytes are the contracts that the sale was approved on, and a refused sale writes nothing. That the new row reads back as the approved contract, with all other records the same, is checked on every recording before it's saved.
 
 The rest is only tested: that the order is the sale on the screen, that a fair one is approved, that contracts.csv is the file that's replaced, and that this is all or nothing, and only happens if the file hasn't changed. Those tests have a colleague's sale, a kill, a failing disk and a power cut at each step, and six real programs that record at once.
 
+**Renewing.** The row that's chosen is the customer's that ends last, of those in any of the sale's editions, and on a tie the lower one. A renewal is worked out exactly when that row ends on or after the sale's first day, with 52 weeks of the calendar left. It runs for the next 52 weeks, with that row's paper, editions and promise. It's only approved if the feature's records then have a row with that paper, those editions and that promise, which ends the day before it starts. Renewing doesn't change the editions, dates or promise of the sale on the screen, though like any reload it closes the sale if the customer's copies are gone. That `c` shows this renewal and Enter orders it, and the reasons that are given when it can't be done, are only tested.
+
 **Loading loses no row.** If the three files load, there are as many features, counties' figures and contracts as there are rows with anything in them. That proof only counts. That each record holds what its row says, that good files are accepted, and that a mistake is reported with its line are only tested. So is deciding which names are the same paper, feature or county, which every answer depends on, and refusing totals and names that are too alike. Two rows that stray quotes run together count as one in the proof, and noticing them is a tested guess.
 
-**The screen keeps up with your choices.** After any keys and reloads, the catalog is the one for the records last loaded and the sale's current dates and promise, and an open page is the one for the selected feature. The customer's figures are from those records, and it has copies in every edition of the sale. A typed last day is the sale's last whatever the start, and only `l` and `t` change it. Only an answer to `x` changes the promise. That each key makes the change that it names, and that a reload keeps the same customer, are only tested. A change to the files isn't noticed until you press `r` or record a sale, and they load.
+**The screen keeps up with your choices.** After any keys and reloads, the catalog is the one for the records last loaded and the sale's current dates and promise, and an open page is the one for the selected feature. The customer's figures are from those records, and it has copies in every edition of the sale. A typed last day is the sale's last whatever the start, and only `l` and `t` change it. Only an answer to `x` changes the promise. That each key makes the change that it names, and that a reload keeps the same customer, are only tested. A change to the files isn't noticed until you press `r` or record a sale or a renewal, and they load.
 
 **A failed reload isn't forgotten.** A mistake is on record exactly when the last reload failed, whether that was for `r` or a recording, and no other key changes it. That every screen draws the warning is only tested.
 
