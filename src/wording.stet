@@ -100,19 +100,17 @@ pub fn outcome(order: Order, what: Outcome) -> Text {
 }
 
 fn refusal(order: Order, reason: Refusal) -> Text {
+  customer = order.contract.holder.name
   match reason {
     :no_feature => "the files no longer have {order.feature}"
     :no_copies if order.is_renewal =>
       "the files don't have that customer's copies in every edition of the renewal"
     :no_copies => "the files no longer have that customer's copies for this sale"
     :old_row_changed => "the row that was being renewed has been changed or removed"
-    :breaks(signed) if order.is_renewal => if names.are_same(
-      signed.holder.name, order.contract.holder.name,
-    ) {
+    :breaks(signed) if order.is_renewal and names.are_same(signed.holder.name, customer) =>
       "the customer has already bought it, under {cite(signed)}"
-    } else {
+    :breaks(signed) if order.is_renewal =>
       "the renewal would break {signed.holder.name}'s {cite(signed)}"
-    }
     :broken_by(signed) if order.is_renewal =>
       "the renewal's promise would be broken by {signed.holder.name}'s {cite(signed)}"
     :breaks(_) | :broken_by(_) => "{order.feature} is no longer available for this sale"
