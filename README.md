@@ -124,7 +124,7 @@ Each of these loads without a warning, and can get a feature offered to a rival.
 
 The rest is only tested: that the order is the sale on the screen, that a fair one is approved, that contracts.csv is the file that's replaced, and that this is all or nothing, and only happens if the file hasn't changed. Those tests have a colleague's sale, a kill, a failing disk and a power cut at each step, and six real programs that record at once.
 
-**Renewing.** The row that's chosen is the customer's that ends last, of those in any of the sale's editions, and on a tie the lower one. A renewal is worked out exactly when that row ends on or after the sale's first day, with 52 weeks of the calendar left. It runs for the next 52 weeks, with that row's paper, editions and promise. It's only approved if the feature's records then have a row with that paper, those editions and that promise, which ends the day before it starts. Renewing doesn't change the editions, dates or promise of the sale on the screen, though like any reload it closes the sale if the customer's copies are gone. That `c` shows this renewal and Enter orders it, and the reasons that are given when it can't be done, are only tested.
+**Renewing.** The row that's chosen is the customer's that ends last, of those in any of the sale's editions, and on a tie the lower one. A renewal is worked out exactly when that row ends on or after the sale's first day, with 52 weeks of the calendar left. It runs for the next 52 weeks, with that row's paper, editions and promise. It's only approved if the feature's records then have a row with that paper, those editions and that promise, which ends the day before it starts. A sale that's on the screen after renewing has the editions, dates and promise that it had before. That it stays there unless the customer's copies are gone from the files, that `c` shows this renewal and Enter orders it, and the reasons that are given when it can't be done, are only tested.
 
 **Loading loses no row.** If the three files load, there are as many features, counties' figures and contracts as there are rows with anything in them. That proof only counts. That each record holds what its row says, that good files are accepted, and that a mistake is reported with its line are only tested. So is deciding which names are the same paper, feature or county, which every answer depends on, and refusing totals and names that are too alike. Two rows that stray quotes run together count as one in the proof, and noticing them is a tested guess.
 
