@@ -118,21 +118,36 @@ Each of these loads without a warning, and can get a feature offered to a rival.
 - Rivalry is decided from whole copies, with no rounding. The rounded percentage is over the limit exactly when the true one is.
 - The day that a feature comes free is the first on which the whole sale could start, keeping its term or its typed last day. Starting then makes it available, and no start in between does. It's soon free exactly when that's 1 to 90 days after the chosen start. A day that's written as a date reads back as the same day.
 
-**An opened feature's page** has a section for every contract in the way, and for no other. It has the lowest limit, if there is one. A section gives a reason for just the editions in the way, and gives the contract's own terms and your promise each exactly when it's a reason. For a rival, it lists every county where both papers sell, with the copies on record, and those add up to the shared copies. The proof stops at the page's lines. The wording of its headings and sentences, with the dates and figures in them, is only tested.
+**An opened feature's page** has a section for every contract in the way, and for no other. It has the lowest limit, if there is one. A section covers just the editions in the way, and for each it rightly blames the contract's own terms, your promise or both. For a rival, it lists every county where both papers sell, with the copies on record, and those add up to the shared copies. The wording of the page's headings and sentences, with the dates and figures in them, is only tested.
 
-**Recording.** A sale or a renewal is only approved if it breaks none of the feature's contracts, none of them breaks its promise, and no other paper has its reference. The approved contract has the order's reference, feature, customer, editions, dates and promise. For a sale, a contract counts as in the way here exactly when it does in the catalog. The program's only write is to replace a file with one that starts with its old bytes. Those old bytes are the contracts that the sale was approved on, and a refused sale writes nothing. That the new row reads back as the approved contract, with all other records the same, is checked on every recording before it's saved.
+**Recording** a sale or a renewal:
+- It's only approved if it breaks none of the feature's contracts, none of them breaks its promise, and no other paper has its reference. For a sale, the same contracts are in the way here as in the catalog.
+- Approving it doesn't change its reference, feature, customer, editions, dates or promise.
+- The program's only write is to replace a file with one that starts with all of the old contents. Those are the contracts that it was approved on. If it's refused, nothing is written.
 
-The rest is only tested: that the order is the sale on the screen, that a fair one is approved, that contracts.csv is the file that's replaced, and that this is all or nothing, and only happens if the file hasn't changed. Those tests have a colleague's sale, a kill, a failing disk and a power cut at each step, and six real programs that record at once.
+Before each save, the program checks that the new row reads back as what was approved, and that all other records are the same.
 
-**Renewing.** The row that's chosen is the customer's that ends last, of those in any of the sale's editions, and on a tie the lower one. A renewal is worked out exactly when that row ends on or after the sale's first day, with 52 weeks of the calendar left. It runs for the next 52 weeks, with that row's paper, editions and promise. It's only approved if the feature's records then have a row with that paper, those editions and that promise, which ends the day before it starts. A sale that's on the screen after renewing has the editions, dates and promise that it had before. That it stays there unless the customer's copies are gone from the files, that `c` shows this renewal and Enter orders it, and the reasons that are given when it can't be done, are only tested.
+The rest is only tested: that the sale being approved is the one on the screen, that a fair one is approved, and that the screen then reports the outcome and counts the new row. So is saving: that it's contracts.csv that is replaced, whole or not at all, and only if it hasn't changed. Those tests have a colleague's sale, a kill, a failing disk and a power cut at each step, and six real programs that record at once.
 
-**Loading loses no row.** If the three files load, there are as many features, counties' figures and contracts as there are rows with anything in them. That proof only counts. That each record holds what its row says, that good files are accepted, and that a mistake is reported with its line are only tested. So is deciding which names are the same paper, feature or county, which every answer depends on, and refusing totals and names that are too alike. Two rows that stray quotes run together count as one in the proof, and noticing them is a tested guess.
+**Renewing:**
+- Of the customer's rows in any of the sale's editions, the one that ends last is chosen. On a tie it's the one loaded last. That this is the lower one in the file is only tested.
+- There's a renewal exactly when that row ends on or after the sale's first day, with 52 weeks of the calendar left. It runs for the next 52 weeks, with that row's paper, editions and promise.
+- It's only approved if the feature still has a row with that paper, those editions and that promise, which ends the day before it starts.
+- If your sale is still on the screen afterwards, its editions, dates and promise are unchanged.
 
-**The screen keeps up with your choices.** After any keys and reloads, the catalog is the one for the records last loaded and the sale's current dates and promise, and an open page is the one for the selected feature. The customer's figures are from those records, and it has copies in every edition of the sale. A typed last day is the sale's last whatever the start, and only `l` and `t` change it. Only an answer to `x` changes the promise. That each key makes the change that it names, and that a reload keeps the same customer, are only tested. A change to the files isn't noticed until you press `r` or record a sale or a renewal, and they load.
+It's only tested that your sale stays on the screen, unless the customer's copies are gone from the files. So is that `c` shows this renewal, that Enter records it, and that the right reason is given when it can't be done.
 
-**A failed reload isn't forgotten.** A mistake is on record exactly when the last reload failed, whether that was for `r` or a recording, and no other key changes it. That every screen draws the warning is only tested.
+**Loading loses no row.** If the three files load, there's one record for each row with anything in it. That proof only counts. That each record holds what its row says, that good files are accepted, and that a mistake is reported with its line are only tested. So is deciding which names are the same paper, feature, county or reference, which every answer depends on, and refusing totals and names that are too alike. Two rows that stray quotes run together count as one in the proof, and noticing them is a tested guess.
+
+**The screen keeps up with your choices.** After any keys and reloads:
+- The catalog is for the records last loaded and the sale's current dates and promise. An open page is for the selected feature.
+- The customer's figures are from those records, and it has copies in every edition of the sale.
+- A typed last day stays the sale's last, whatever the start, until you give another last day or a term. The promise changes only when you answer the question for it.
+- The program remembers a failed reload, whether it was for `r` or a recording, exactly until one succeeds.
+
+These proofs are about what the program holds, and not about the keyboard or what's drawn. It's only tested that each key does its own job and no other, that a reload keeps the same customer, and that every screen warns of a failed reload. A change to the files isn't noticed until you press `r` or record a sale or a renewal, and they load.
 
 ## What's only tested or checked
-Drawing and scrolling the screens, the catalog's order and its Why column, reading the folder and the command line, and today's date are only tested. The answers are also tested against a day-by-day model, generated records are written out and read back, and the built program is run on 150,000 contracts.
+Drawing and scrolling the screens, the catalog's order and its Why column, reading the folder and the command line, and today's date are only tested. The answers are also tested against a day-by-day model, generated records are written out and read back, and the built program is run on 150,000 contracts, with 300 for each feature.
 
-The proofs are about calls that finish. That nothing overflows or goes out of range is checked at run time.
+The proofs say that an answer is right when it comes, and nothing about how long it takes. That nothing overflows or goes out of range is checked at run time.
