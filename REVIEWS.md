@@ -62,3 +62,40 @@ These follow the rules as written, but may not be what's wanted:
 8. **Two counties with one name** count as one. If the Courier and the distant Ledger each have 12,000 copies in "All other", a 20% promise to the Ledger blocks the Courier.
 9. **A reference that two papers share,** as in a chain's contract, loads. But neither paper can then be renewed under it.
 10. **A contract with a weekday row and a Sunday row.** With both editions chosen, renewing twice gives the Sunday row two more years, and the weekday row none. The prompt names the edition, but nothing says that another row is left to lapse.
+
+## 2027-01-08, second review, at 227f5e7
+One bug, which is close to bug 2 above but has the opposite result. The code hasn't changed since that review, so its two bugs are still open. I looked where it didn't, and found no wrong verdict, damaged file or panic.
+
+### What I tried
+All on the built program, in a terminal.
+- The folder replaced, deleted and restored while in use, and a link to it pointed elsewhere. Odd folder names, including one that isn't UTF-8. A contracts.csv with an ACL, another owner, or a hard link.
+- A slow or failing disk, a limit on file size, and a colleague's program stopped and then killed while saving. Keys, SIGTERM and edits to the files during a save.
+- 800 forms of contracts.csv, with odd beginnings, endings and notes. The 358 that loaded each took a renewal under a random Unicode reference, and kept their old bytes. Odd numbers, UTF-16, semicolons and NULs.
+- 150 runs of 400 random keys, clicks and resizes, with dates at both ends of the calendar. They recorded 411 rows, and every file loaded afterwards. Pasting, Ctrl-Z, closing the terminal, pipes, and keys typed ahead of a refused reference.
+- 50,000 features, a page of over 100,000 lines, a million empty rows, 16,384 columns, and 150,000 contracts whose holders have 150 counties each. The slowest key took under a second, but I didn't reload or record on that last set.
+
+I didn't try a second user or a network drive either.
+
+### Bug 3: Escape seems to cancel a renewal that's then recorded
+**Input.** Take the records that `write_records` in test/national.py makes, which are the 150,000 contracts that README.md mentions, and add this line:
+
+    R-1,Strip 0,Paper 5,weekday,2026-07-01,2027-06-30,none,
+
+Start with `--start 2027-02-01`, pick Paper 5, select Strip 0, and press `c` and Enter. Half a second later the prompt is unchanged and still says "escape cancel", and nothing has been written. Press Escape.
+
+**Right answer.** Either nothing is written, since the ticket says "Escape cancels" and the screen is offering that, or the salesperson gets to read that the renewal was recorded. The ticket has Enter "confirms the reference and the new last day".
+
+**What it did.** About 3 s after Enter, it added `R-1,Strip 0,Paper 5,weekday,2027-07-01,2028-06-28,none,`. The confirmation showed for about a tenth of a second, and the program went back to "Pick a customer" with no message. It looks canceled, but the paper has another year on record.
+- The same happens on the sample while a colleague's save is slow, and that wait can last 30 s.
+- With Ctrl-C in place of Escape, the row is written about 2 s later, and the program exits with 130 and prints nothing.
+- Correcting the reference in the prompt that's still showing, with Ctrl-U, `c-2` and Enter, recorded **two** years: the row above, and then `R-1-2,Strip 0,Paper 5,weekday,2028-06-29,2029-06-27,none,`. The second was recorded before its terms could be read.
+
+### For the owner to decide
+These carry on from the ten above. All were tried on the sample, for the Courier unless another paper is named. NOTES.md or README.md gives the rule behind the first three.
+
+11. **A feature listed in two spellings.** With `Barnacle Bay.,comic` added to features.csv, "Barnacle Bay." is available though the Star's contract blocks "Barnacle Bay". Papers and counties that are so alike are refused.
+12. **A paper that has closed, or dropped an edition.** If its copies are set to 0, a promise to it that ended in 1995 stops the program from starting. The ways round that are to alter the old contract, or to keep false figures, which leaves a closed paper on the list of customers.
+13. **A hard-linked contracts.csv.** If two folders share the file that way, the first recording splits it in two with no warning. I sold The Patient Gardener to the Courier with a promise of 10% in one folder, and then to the Star in the other.
+14. **"It isn't free before the sale ends" can mislead.** With a last day of 2027-12-31, Night Shift's page says that. Yet it's free for the sale's first seven months, and is available with a last day of 2027-08-31.
+15. **A customer's own contract that ends within 90 days** isn't marked "Already bought" in the catalog, though NOTES.md says that it shows so. For the Bugle, its own Gravel Road reads "Soon free" and "Free from 2027-03-01", just as it does for a rival. Those are the contracts that are due for renewal.
+16. **A new row goes below any empty rows** that a spreadsheet left at the end of contracts.csv, where it's easy to miss. With a whole sheet of them it was row 1,048,577, which is one more than Excel holds.
