@@ -56,6 +56,12 @@ pub fn run_with(keys: Str) -> HostProcess {
   program
 }
 
+// For `sim.pause_at_file_operation`, whose pause ends as soon as this returns.
+pub fn confirm_and_wait(program: HostProcess) {
+  program.type_text("\r")
+  _ = tasks.sleep(1m)
+}
+
 // The file has just the rows that were confirmed, and only a clash keeps one out.
 pub fn expect_turns_taken(sales: [(HostProcess, Str)], clash: Str?) {
   _ = tasks.sleep(1m)

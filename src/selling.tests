@@ -7,8 +7,8 @@ import server/scenarios { HostProcess }
 import ./main
 import ./samples
 import ./scenes {
-  add_row, added, contracts, copy_sample, expect_turns_taken, press, run_with, start,
-  start_on_sample,
+  add_row, added, confirm_and_wait, contracts, copy_sample, expect_turns_taken, press, run_with,
+  start, start_on_sample,
 }
 
 const escape = "\x1b"
@@ -208,7 +208,7 @@ const other_sales: [(Str, Str, Str?)] = [
 fn during_each_step<T: Owned>(program: HostProcess, interrupt: concurrent fn() -> T) -> T? {
   operation = each(1..=60)
   (_, done) =
-    sim.pause_at_file_operation(operation, 2m, () => press(program, "\r"), _ => interrupt())
+    sim.pause_at_file_operation(operation, 2m, () => confirm_and_wait(program), _ => interrupt())
   if operation == 10 { expect done is not none }
   if operation == 60 { expect done is none }  // So no step was left out.
   done
