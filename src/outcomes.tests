@@ -1,8 +1,12 @@
 // These tests press keys during and after a recording by the real main, on a simulated machine.
+import io
 import sim
+import tasks
 import server/scenarios { HostProcess }
 import ./main
-import ./scenes { added, confirm_and_wait, copy_sample, press, run_with, start_on_sample }
+import ./scenes {
+  add_row, added, confirm_and_wait, copy_sample, press, run_with, screen_of, start_on_sample,
+}
 
 const escape = "\x1b"
 const clear = "\x15"  // Ctrl-U
@@ -100,5 +104,130 @@ test "Ctrl-C doesn't wait for the colleague, and says that nothing was recorded"
 
     expect last_words(program).contains("C-115") and last_words(program).contains("Not recorded")
     expect added() == colleague_row
+  })
+}
+
+// Each way for a recording to end, with the keys that come before its Enter.
+table Attempt     | keys: Str               | outcome: Str {
+  sale            | "\r/patient\rwC-115"    | "Recorded C-115"
+  renewal         | "\r/dewey\rc"           | "Recorded C-110"
+  renewal_on_page | "\r/dewey\r\rc"         | "Recorded C-110"
+  refusal         | "/bugle\r\r/capitol\rc" | "Not recorded: the renewal's promise"
+  taken_reference | "\r/patient\rwC-101"    | "Not recorded: Harbor City Star already has"
+  bad_file        | "\r/patient\rwC-115"    | "Not recorded, since the files don't load"
+}
+
+// Starts the program on a fresh sample, and leaves it waiting for the attempt's Enter.
+fn prepare(attempt: Attempt) -> HostProcess {
+  copy_sample()
+  program = run_with(attempt.keys)
+  if attempt is :bad_file { add_row("contracts.csv", "oops") }
+  program
+}
+
+// Each of these does something on one screen or another. The last three are a click on a feature,
+// a paste and Ctrl-Z.
+const stray_keys: [Str] = [
+  "\r",
+  escape,
+  clear,
+  "c",
+  "w",
+  "e",
+  "q",
+  "r",
+  "x",
+  "/",
+  "2",
+  "\x1b[B",
+  "\x1b[<0;20;10M\x1b[<0;20;10m",
+  "\x1b[200~C-7\x1b[201~",
+  "\x1a",
+]
+
+type Milliseconds = Int where 0 <= it <= 120
+data Stroke { after: Milliseconds, key: u8 }
+
+test "whatever is pressed before an outcome is shown, and whenever, all ends as if it hadn't been" (
+  attempt: Attempt,
+  strokes: [Stroke; 8],
+) with scenarios {
+  set_time_limit(120s)
+  scenarios.run(main.main, autostart: false, () => {
+    expected = (press(prepare(attempt), "\r"), added())
+    expect expected.0.contains(attempt.outcome)
+
+    program = prepare(attempt)
+    program.type_text("\r")
+    for stroke in strokes {
+      if stroke.after > 0 {
+        _ = tasks.sleep(Duration.from_ms(stroke.after))
+        screen = screen_of(program)
+        if screen.contains(attempt.outcome) { break }
+        expect screen.contains("Recording") and not screen.contains("cancel")
+      }
+
+      program.type_text(stray_keys[stroke.key % stray_keys.size])
+    }
+
+    expect (press(program, ""), added()) == expected and program.exit_code() is none
+  })
+}
+
+test "any outcome stays through any Enters and Escapes, and goes at another key" (
+  attempt: Attempt,
+  are_enters: [Bool; 6],
+) with scenarios {
+  set_time_limit(120s)
+  scenarios.run(main.main, autostart: false, () => {
+    program = prepare(attempt)
+    _ = press(program, "\r")
+    rows = added()
+    for is_enter in are_enters {
+      expect press(program, if is_enter { "\r" } else { escape }).contains(attempt.outcome)
+    }
+
+    expect not press(program, "z").contains(attempt.outcome) and added() == rows
+  })
+}
+
+fn expect_last_words_agree_with_file(program: HostProcess) {
+  expect program.wait_for_exit(1s) == 130
+  printed = last_words(program)
+  expect printed.contains("C-115")
+  expect added() == if printed.contains("Recorded C-115") { gardener_row } else { "" }
+  expect printed.contains("Not recorded") == (added() == "")
+  expect scenarios.main_host().run_function(() => io.list_names("records") catch _ { [] }).size == 3
+}
+
+test "whenever Ctrl-C follows Enter, what's printed agrees with the file" with scenarios {
+  set_time_limit(120s)
+  scenarios.run(main.main, autostart: false, () => {
+    program = prepare(:sale)
+    program.type_text("\r")
+    delay = each(0ms, 1ms, 2ms, 50ms, 99ms, 100ms, 101ms, 102ms, 103ms)
+    if delay > 0ms { _ = tasks.sleep(delay) }
+    program.type_text("{each("", escape)}{ctrl_c}")
+    expect_last_words_agree_with_file(program)
+  })
+}
+
+test "so it does if Ctrl-C comes at any step of the save" with scenarios {
+  set_time_limit(120s)
+  scenarios.run(main.main, autostart: false, () => {
+    program = prepare(:sale)
+    operation = each(1..=24)
+    (_, pressed) = sim.pause_at_file_operation(
+      operation,
+      2m,
+      () => confirm_and_wait(program),
+      _ => {
+        program.type_text(ctrl_c)
+        _ = tasks.sleep(1s)
+      },
+    )
+
+    if operation == 24 { expect pressed is none }  // So no step was left out.
+    if pressed is not none { expect_last_words_agree_with_file(program) }
   })
 }

@@ -23,6 +23,10 @@ pub fn start() -> HostProcess {
 pub fn press(program: HostProcess, keys: Str, size: (Columns, Rows) = (80, 24)) -> Text {
   program.type_text(keys)
   _ = tasks.sleep(1s)
+  screen_of(program, size)
+}
+
+pub fn screen_of(program: HostProcess, size: (Columns, Rows) = (80, 24)) -> Text {
   var screen = tui.Pane.new(size.0, size.1, 0)
   _ = screen.push(program.terminal_output())
   screen.frame(0).text()
