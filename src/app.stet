@@ -56,6 +56,9 @@ pub fn Prompt.for_order(order: Order) -> Prompt {
   Prompt { question: :reference, typed: order.contract.id, renewal }
 }
 
+// What became of the recording that had this reference.
+pub data Receipt { reference: Text, message: Text }
+
 type Refusal { message: Text }
 
 // The state is copied for each key, so its large parts are Frozen.
@@ -70,8 +73,9 @@ pub type App {
   pub paper_row: Size = 0,
   pub readonly visit: Visit? = none,
   pub prompt: Prompt? = none,
-  // A sale or a renewal that has just been confirmed, for main to take and record.
-  pub order: Order? = none,
+  // A sale or a renewal that has been confirmed, until `finish_recording` gives it a receipt.
+  pub readonly order: Order? = none,
+  pub receipt: Receipt? = none,
   pub last_search: Text = "",
   pub notice: Text = "",
 }
@@ -317,6 +321,12 @@ fn App.confirm(edit self, reference: Str) {
   visit = @visit else return
   listing = visit.selected() else return
   @order = Order { feature: listing.feature.name, contract: visit.catalog.sale.contract(reference) }
+}
+
+pub fn App.finish_recording(edit self, message: Str) {
+  order = @order.take() else return
+  @receipt = Receipt { reference: order.contract.id, message }
+  @notice.clear()
 }
 
 fn App.find(edit self, wanted: Str) {

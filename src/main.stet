@@ -47,12 +47,12 @@ fn record(edit app: App, folder: Path, order: Order) {
 
   report = recording.record(folder, order) catch e {
     app.fail_reload("{e}")
-    app.notice = "Not recorded, since the files don't load."
+    app.finish_recording("Not recorded, since the files don't load.")
     return
   }
 
   app.reload(report.syndicate)
-  app.notice = wording.outcome(order, report.outcome)
+  app.finish_recording(wording.outcome(order, report.outcome))
   if report.outcome is :refused(:reference_taken(_)) { app.prompt = Prompt.for_order(order) }
 }
 
@@ -61,7 +61,7 @@ fn run_on_screen(edit app: App, folder: Path) -> ui.Ending {
   (ending, received) = terminal.full_screen(time_to_stop, screen => with ScreenIo = screen.io() {
     ui.run(edit app, (edit draft, edit provider) => with ui.View = edit provider {
       view.show(edit draft)
-      if draft.order.take() is some(order) { record(edit draft, folder, order) }
+      if draft.order is some(order) { record(edit draft, folder, order) }
       if ui.is_pressed(:char('r'), help: "reload") { reload(edit draft, folder) }
     })
   })

@@ -10,9 +10,11 @@ import ./screens/terms
 const not_reloaded = "Not reloaded"
 
 pub fn show(edit app: App) {
-  // A notice lasts until the next key.
-  ui.intercept_keys(_ => {
+  // A notice lasts until the next key. A receipt outlasts Enter and Escape, which may have been
+  // meant for the prompt.
+  ui.intercept_keys(event => {
     app.notice.clear()
+    if event is not :key(:enter | :escape, _) { app.receipt = none }
     false
   })
 
@@ -38,6 +40,7 @@ pub fn show(edit app: App) {
 
   if app.visit is not none and ui.is_pressed(:escape, help: "back") { app.go_back() }
   if ui.is_pressed(:char('q'), help: "quit") { ui.quit() }
+  if app.receipt is some(receipt) { ui.text(receipt.message, style: styles.warning) }
   if not app.notice.is_empty() { ui.text(app.notice, style: styles.warning) }
   if app.prompt is some(prompt) { ask(edit app, prompt) } else { ui.key_help() }
 }
