@@ -313,6 +313,7 @@ fn App.set_limit(edit self, limit: Percent?) {
 
 fn App.confirm(edit self, reference: Str) {
   if reference.is_empty() { fail Refusal { message: "The reference can't be blank." } }
+  @receipt = none
   if @prompt?.renewal is some(renewal) {
     @order = Order { ..renewal, contract: Contract { ..renewal.contract, id: reference } }
     return

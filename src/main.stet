@@ -6,11 +6,13 @@ import file_changes
 import io
 import screen_io { ScreenIo }
 import system
+import tasks
 import terminal
 import time
 import zone
 import extra/term_ui as ui
 import ./app { App, Prompt }
+import ./background { KeyFilter, Slot, Tray }
 import ./load
 import ./orders { Order }
 import ./recording
@@ -56,14 +58,39 @@ fn record(edit app: App, folder: Path, order: Order) {
   if report.outcome is :refused(:reference_taken(_)) { app.prompt = Prompt.for_order(order) }
 }
 
+fn show(edit app: App, folder: Path) {
+  if Tray.take_finished() is some(finished) { app = finished }
+  view.show(edit app)
+  if app.order is none {
+    if ui.is_pressed(:char('r'), help: "reload") { reload(edit app, folder) }
+  } else if ui.after("record", 1ms) {
+    // By now, the screen says that it's recording.
+    Tray.put(app)
+  }
+}
+
+fn run_view(edit app: App, folder: Path) -> ui.Ending {
+  with Tray = Slot.new() {
+    with ScreenIo = KeyFilter {} {
+      options = ui.Options { redraw_on: background.changed }
+      tasks.cancel_when(
+        () => ui.run(
+          edit app,
+          options,
+          (edit draft, edit provider) => with ui.View = edit provider { show(edit draft, folder) },
+        ),
+        () => background.serve((edit job) => if job.order is some(order) {
+          record(edit job, folder, order)
+        }),
+      )
+    }
+  }
+}
+
 // Takes over the terminal, runs the view until it ends, and then puts the terminal back.
 fn run_on_screen(edit app: App, folder: Path) -> ui.Ending {
   (ending, received) = terminal.full_screen(time_to_stop, screen => with ScreenIo = screen.io() {
-    ui.run(edit app, (edit draft, edit provider) => with ui.View = edit provider {
-      view.show(edit draft)
-      if draft.order is some(order) { record(edit draft, folder, order) }
-      if ui.is_pressed(:char('r'), help: "reload") { reload(edit draft, folder) }
-    })
+    run_view(edit app, folder)
   })
 
   // If a signal stopped the program, it exits by that signal once main has returned.

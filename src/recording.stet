@@ -5,7 +5,7 @@ import tasks
 import ./load { Syndicate }
 import ./orders { Order, Refusal }
 
-// The screen stands still during a recording, so a colleague's stopped program mustn't hold it up
+// The keys do nothing during a recording, so a colleague's stopped program mustn't hold it up
 // for good.
 const patience = 30s
 

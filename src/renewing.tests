@@ -244,7 +244,8 @@ test "w records the sale on the screen after a renewal, whatever became of that"
   scenarios.run(main.main, autostart: false, () => {
     program = start_on_sample()
     _ = press(program, "{to_dewey}c")
-    _ = press(program, each(escape, "{clear}C-101\r{escape}", "\r"))
+    (first, second) = each((escape, ""), ("{clear}C-101\r", escape), ("\r", ""))
+    for keys in [first, second] { _ = press(program, keys) }
     expect press(program, "f2031-01-01\rw").contains("Record this sale")
     _ = press(program, "C-115\r")
     expect added().ends_with("C-115,Dewey & Decimal,Alder Falls Courier,both,2031-01-01,,none,\n")

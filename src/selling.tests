@@ -121,7 +121,7 @@ test "a row is added to a spreadsheet's export in that file's own form" with sce
     export = "\u{feff}{rows.join("\r\n")}"
     copy_sample()
     scenarios.write_file("records/contracts.csv", export)
-    _ = press(start(), "\r/hood\rwK \"7\", east\rq")
+    _ = press(start(), "\r/hood\rwK \"7\", east\r")
     expect contracts()
       == export
         + "\r\n"
@@ -161,7 +161,8 @@ test "a reference that a colleague has just used can be corrected, even to the c
 
 test "both editions are sold with a promise for Sundays alone, as two rows" with scenarios {
   scenarios.run(main.main, autostart: false, () => {
-    _ = press(start_on_sample(), "\r/hood\rewC-115\rex10\rwC-115\r")
+    program = start_on_sample()
+    for keys in ["\r/hood\rewC-115\r", "ex10\rwC-115\r"] { _ = press(program, keys) }
     expect added().lines() == [
       "C-115,Under the Hood,Alder Falls Courier,weekday,2027-02-01,,none,",
       "C-115,Under the Hood,Alder Falls Courier,sunday,2027-02-01,,sunday,10",

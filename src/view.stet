@@ -1,6 +1,7 @@
 // Chooses the screen, and handles the keys that work on all of them.
 import extra/term_ui as ui
 import ./app { App, Prompt }
+import ./orders { Order }
 import ./screens/customers
 import ./screens/feature
 import ./screens/listings
@@ -10,9 +11,12 @@ import ./screens/terms
 const not_reloaded = "Not reloaded"
 
 pub fn show(edit app: App) {
-  // A notice lasts until the next key. A receipt outlasts Enter and Escape, which may have been
-  // meant for the prompt.
   ui.intercept_keys(event => {
+    if event is :key(:char('c'), :ctrl) { return false }
+    if app.order is not none { return true }
+
+    // A notice lasts until the next key. A receipt outlasts Enter and Escape, which may have been
+    // meant for the prompt.
     app.notice.clear()
     if event is not :key(:enter | :escape, _) { app.receipt = none }
     false
@@ -42,7 +46,19 @@ pub fn show(edit app: App) {
   if ui.is_pressed(:char('q'), help: "quit") { ui.quit() }
   if app.receipt is some(receipt) { ui.text(receipt.message, style: styles.warning) }
   if not app.notice.is_empty() { ui.text(app.notice, style: styles.warning) }
-  if app.prompt is some(prompt) { ask(edit app, prompt) } else { ui.key_help() }
+  if app.order is some(order) {
+    say_recording(order)
+  } else if app.prompt is some(prompt) {
+    ask(edit app, prompt)
+  } else {
+    ui.key_help()
+    return
+  }
+
+  // On a short terminal, the dialog covers the warning, so its first words are drawn again.
+  if app.reload_mistake is not none {
+    ui.overlay(:top_left, () => ui.label(not_reloaded, style: styles.warning))
+  }
 }
 
 // A mistake may quote a cell of any length, so the height is limited to leave room for the records.
@@ -67,9 +83,11 @@ fn ask(edit app: App, asked: Prompt) {
     if ui.is_pressed(:escape, help: "cancel") { app.prompt = none }
     ui.key_help()
   })
+}
 
-  // On a short terminal, the dialog covers the warning, so its first words are drawn again.
-  if app.reload_mistake is not none {
-    ui.overlay(:top_left, () => ui.label(not_reloaded, style: styles.warning))
-  }
+fn say_recording(order: Order) {
+  ui.dialog("recording", "Recording", gap: 1, () => {
+    ui.text("{order.contract.id}: {order.feature} for {order.contract.holder.name}")
+    ui.text("Please wait. Only Ctrl-C, to quit, works now.", style: styles.muted)
+  })
 }

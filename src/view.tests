@@ -468,6 +468,7 @@ test "any keys on any screen leave a catalog that fits its sale" (
   for choice in choices {
     session.send_keys(presses[choice % presses.size], uses_alt: false)
     _ = render(edit session, edit app)
+    app.finish_recording("Recorded")  // Or else no more keys would count.
     visit = app.visit else continue
     sale = visit.catalog.sale
     expect sale.start == app.start and sale.term == app.term and sale.limit == app.limit
