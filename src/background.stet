@@ -2,6 +2,7 @@
 import screen_io { ScreenIo }
 import tasks
 import ./app { App }
+import ./orders { Order }
 
 // Woken when the tray's contents change.
 pub const changed = tasks.Notify.new()
@@ -33,10 +34,10 @@ pub fn Slot.is_empty(self) -> Bool { @app is none }
 const time_to_drop_keys = 100ms
 
 // Calls `record` on each App that's put in the tray, until it's canceled.
-pub fn serve(record: fn(edit App)) {
+pub fn serve(record: fn(edit App, Order)) {
   while changed.wait_for_item(() => Tray.unrecorded()) is :ok(found) {
     var app = copy found
-    record(edit app)
+    if found.order is some(order) { record(edit app, order) }
     _ = tasks.sleep(time_to_drop_keys)
     Tray.put(app)
   }

@@ -49,7 +49,7 @@ fn record(edit app: App, folder: Path, order: Order) {
 
   report = recording.record(folder, order) catch e {
     app.fail_reload("{e}")
-    app.finish_recording("Not recorded, since the files don't load.")
+    app.finish_recording(if tasks.is_canceled() { wording.stopped } else { wording.not_loaded })
     return
   }
 
@@ -69,21 +69,23 @@ fn show(edit app: App, folder: Path) {
   }
 }
 
+// Runs the view, with its recordings beside it. If the view ends during one, that's canceled.
 fn run_view(edit app: App, folder: Path) -> ui.Ending {
-  with Tray = Slot.new() {
-    with ScreenIo = KeyFilter {} {
-      options = ui.Options { redraw_on: background.changed }
-      tasks.cancel_when(
-        () => ui.run(
-          edit app,
-          options,
-          (edit draft, edit provider) => with ui.View = edit provider { show(edit draft, folder) },
-        ),
-        () => background.serve((edit job) => if job.order is some(order) {
-          record(edit job, folder, order)
-        }),
-      )
-    }
+  with Tray = Slot.new(), ScreenIo = KeyFilter {} {
+    options = ui.Options { redraw_on: background.changed }
+    ending = tasks.cancel_when(
+      () => ui.run(edit app, options, (edit draft, edit provider) => with ui.View = edit provider {
+        show(edit draft, folder)
+      }),
+      () => background.serve((edit job, order) => record(edit job, folder, order)),
+    )
+
+    if app.order is none { return ending }
+
+    // An order that still has no receipt after this was never begun.
+    app = Tray.take_finished() else app
+    app.finish_recording(wording.stopped)
+    :interrupted
   }
 }
 
@@ -115,8 +117,12 @@ fn main() -> u8 {
     return io.report(1, "forsale: can't use the terminal: {e}")
   }
 
-  match ending {
-    :quit => 0
-    :interrupted => 130  // as a shell reports Ctrl-C
+  if ending is :quit { return 0 }
+
+  // The screen may have closed before the outcome could be read.
+  if app.receipt is some(receipt) {
+    Console.print("Your last entry was {receipt.reference}. {receipt.message}")
   }
+
+  130  // as a shell reports Ctrl-C
 }

@@ -205,9 +205,15 @@ test "whenever Ctrl-C follows Enter, what's printed agrees with the file" with s
   scenarios.run(main.main, autostart: false, () => {
     program = prepare(:sale)
     program.type_text("\r")
-    delay = each(0ms, 1ms, 2ms, 50ms, 99ms, 100ms, 101ms, 102ms, 103ms)
+    delay = each(0ms, 1ms, 2ms, 50ms, 99ms, 100ms, 101ms, 102ms, 103ms, 1s)
     if delay > 0ms { _ = tasks.sleep(delay) }
-    program.type_text("{each("", escape)}{ctrl_c}")
+
+    // Sent with Escape it's Alt-Ctrl-C, which only quits during a recording.
+    if not screen_of(program).contains("Recorded") and each(false, true) {
+      program.type_text(escape)
+    }
+
+    program.type_text(ctrl_c)
     expect_last_words_agree_with_file(program)
   })
 }
@@ -229,5 +235,27 @@ test "so it does if Ctrl-C comes at any step of the save" with scenarios {
 
     if operation == 24 { expect pressed is none }  // So no step was left out.
     if pressed is not none { expect_last_words_agree_with_file(program) }
+  })
+}
+
+test "SIGTERM during a recording is answered as Ctrl-C is" with scenarios {
+  set_time_limit(120s)
+  scenarios.run(main.main, autostart: false, () => {
+    program = held_up(waiting => {
+      waiting.signal(:term)
+      expect waiting.wait_for_exit(1s) is not none
+    }) else return
+
+    expect last_words(program).contains("C-115. Not recorded") and added() == colleague_row
+  })
+}
+
+test "a window that's resized during a recording still says that it's recording" with scenarios {
+  set_time_limit(120s)
+  scenarios.run(main.main, autostart: false, () => {
+    _ = held_up(waiting => {
+      waiting.resize(30, 5)
+      expect press(waiting, "", (30, 5)).contains("Recording")
+    })
   })
 }

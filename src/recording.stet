@@ -68,8 +68,9 @@ fn replace_contracts(folder: Path, judged: Str, text: Str) -> Outcome {
   tasks.limit_waits(patience, () => seen.replace_if_unchanged(path, text)) catch error {
     if error.reason is :changed { return :not_written(error) }
 
-    // The last step, a sync of the folder, can fail when the new file is already in place.
-    now = io.read(path) catch _ { return :unknown(error) }
+    // The last step, a sync of the folder, can fail when the new file is already in place. So
+    // can a cancel come then, and the file still has to be read.
+    now = tasks.uncanceled(patience, () => io.read(path)) catch _ { return :unknown(error) }
     return if now.starts_with(text) { :not_synced(error) } else { :not_written(error) }
   }
 

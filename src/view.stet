@@ -12,13 +12,17 @@ const not_reloaded = "Not reloaded"
 
 pub fn show(edit app: App) {
   ui.intercept_keys(event => {
-    if event is :key(:char('c'), :ctrl) { return false }
-    if app.order is not none { return true }
+    // Just after an Escape, Ctrl-C reads as if Alt were held too.
+    is_ctrl_c = event is :key(:char('c'), :ctrl | :ctrl_alt)
+    if app.order is not none {
+      if is_ctrl_c { ui.quit() }
+      return true
+    }
 
-    // A notice lasts until the next key. A receipt outlasts Enter and Escape, which may have been
-    // meant for the prompt.
+    // A notice lasts until the next key. A receipt outlasts those that may have been meant for the
+    // prompt or the recording.
     app.notice.clear()
-    if event is not :key(:enter | :escape, _) { app.receipt = none }
+    if not is_ctrl_c and event is not :key(:enter | :escape, _) { app.receipt = none }
     false
   })
 

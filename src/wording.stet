@@ -87,12 +87,16 @@ pub fn summary(listing: Listing, sale: Sale) -> Text {
   words
 }
 
+pub const stopped = "Not recorded, since the program was stopped first."
+pub const not_loaded = "Not recorded, since the files don't load."
+
 pub fn outcome(order: Order, what: Outcome) -> Text {
   var sold = copy order.contract.id
   if order.is_renewal { sold.add(" through {day_text(order.contract.period.last)}") }
   match what {
     :recorded => "Recorded {sold}: {order.feature} for {order.contract.holder.name}."
     :refused(reason) => "Not recorded: {refusal(order, reason)}."
+    :not_written(error) if error.reason is :canceled => stopped
     :not_written(error) => "Not recorded, since the row can't be written: {error.unquoted()}."
     :not_synced(error) => "Recorded {sold}, but the disk may not keep it: {error.unquoted()}."
     :unknown(error) => "{sold} may or may not be recorded, so press r to see: {error.unquoted()}."
