@@ -43,7 +43,8 @@ pub fn serve(record: fn(edit App, Order)) {
   }
 }
 
-const ctrl_c: u8 = 3
+const ctrl_c = "\x03"
+const end_of_paste = "\x1b[201~"
 
 // Wraps the terminal, and drops all input but Ctrl-C while the tray is in use. The view can't do
 // that alone, since it hears of a key some time after it's pressed.
@@ -51,12 +52,12 @@ pub data KeyFilter {}
 
 pub KeyFilter is ScreenIo {
   fn read(self, max_bytes: Size) -> ScreenIo.read {
-    loop {
-      input = ScreenIo.read(max_bytes)
-      :bytes(typed) = input else return input
-      if Tray.is_empty() { return input }
-      if typed.has(ctrl_c) { return :bytes([ctrl_c]) }
-    }
+    input = ScreenIo.read(max_bytes)
+    :bytes(typed) = input else return input
+    if Tray.is_empty() { return input }
+
+    // If a paste had begun and its end were dropped, it would swallow every later key.
+    :bytes(concat([end_of_paste, if typed.contains(ctrl_c) { ctrl_c } else { "" }]))
   }
 
   forward size, palette, is_full_screen, hold, release, draw, write, wait_for_resize, suspend

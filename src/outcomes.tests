@@ -154,6 +154,8 @@ test "whatever is pressed before an outcome is shown, and whenever, all ends as 
 ) with scenarios {
   set_time_limit(120s)
   scenarios.run(main.main, autostart: false, () => {
+    // Otherwise a frame that's on its way would look as if it weren't drawn.
+    sim.set_max_delay(0ms)
     expected = (press(prepare(attempt), "\r"), added())
     expect expected.0.contains(attempt.outcome)
 
@@ -257,5 +259,18 @@ test "a window that's resized during a recording still says that it's recording"
       waiting.resize(30, 5)
       expect press(waiting, "", (30, 5)).contains("Recording")
     })
+  })
+}
+
+test "a key or a paste that arrives in two parts during a recording spoils no later key"
+    with scenarios {
+  scenarios.run(main.main, autostart: false, () => {
+    (first, second) = each(("\x1b[200~C-", "2\x1b[201~"), ("\x1b[", "B"), (escape, "[B"))
+    program = prepare(:renewal)
+    program.type_text("\r{first}")
+    _ = tasks.sleep(20ms)
+    expect press(program, second).contains("Recorded C-110")
+    program.type_text("q")
+    expect program.wait_for_exit(1s) == 0
   })
 }
