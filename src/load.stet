@@ -10,18 +10,19 @@ import ./sheet { Landmark, Sheet }
 import ./spellings { Spellings }
 
 // The keys are the `names.key` of each name.
-type PaperIndex = Map<Text, Frozen<Paper>>
-type FeatureIndex = Map<Text, Frozen<Feature>>
+type PaperIndex = Map<Text, Paper>
+type HolderIndex = Map<Text, Frozen<Paper>>
+type FeatureIndex = Map<Text, Feature>
 
 // Both lists are sorted by name.
 pub data Syndicate { papers: List<Frozen<Paper>>, features: List<Frozen<Feature>> }
 
-spec fn contract_count(features: [Frozen<Feature>]) -> Int {
+spec fn contract_count(features: [Feature]) -> Int {
   features.sum(feature => feature.contracts.size)
 }
 
 // Each row of circulation has two figures, for weekdays and for Sunday.
-spec fn figure_count(press: [Frozen<Paper>]) -> Int {
+spec fn figure_count(press: [Paper]) -> Int {
   press.sum(paper => paper.weekday.by_county.size + paper.sunday.by_county.size)
 }
 
@@ -44,20 +45,36 @@ pub fn parse(features_csv: Str, circulation_csv: Str, contracts_csv: Str) -> Syn
   // A row that isn't reported as a mistake is kept: there are as many records as rows.
   claim if succeeds {
     result.features.size == sheet.filled_rows(features_csv)
-      and figure_count(result.papers) == 2 * sheet.filled_rows(circulation_csv)
-      and contract_count(result.features) == sheet.filled_rows(contracts_csv)
+      and figure_count(result.papers.map(paper => paper.value))
+        == 2 * sheet.filled_rows(circulation_csv)
+      and contract_count(result.features.map(feature => feature.value))
+        == sheet.filled_rows(contracts_csv)
   }
 
   var features = read_features(features_csv)
-  holders = read_circulation(circulation_csv)
+  press = in_key_order(read_circulation(circulation_csv))
+  holders = Map.of(press, paper => (names.key(paper.name), paper))
   add_contracts(contracts_csv, holders, edit features)
-  Syndicate { papers: in_key_order(holders), features: in_key_order(features) }
+  Syndicate { papers: press, features: in_key_order(features) }
 }
 
-fn in_key_order<T: Copy + Owned>(index: Map<Text, T>) -> List<T> {
-  claim is_permutation(result, index.values())
+// A record is only frozen once it's whole, since inside the view each edit of a Frozen copies all
+// of it.
+fn in_key_order<T: Copy + Owned>(take index: Map<Text, T>) -> List<Frozen<T>> {
+  claim is_permutation(result.map(record => record.value), (old index).values())
 
-  index.entry_list().sorted_by(entry => entry.key[..]).map(entry => entry.value)
+  var entries = index.into_list(), records = List<Frozen<T>>()
+  prove identical(entries.map(entry => entry.1), (old index).values())
+  entries.sort_by(entry => entry.0[..])
+  spec in_order = entries.map(entry => entry.1)
+  prove is_permutation(in_order, (old index).values())
+  for at, (_, record) in take entries {
+    invariant identical(records.map(frozen => frozen.value), in_order[..at])
+
+    records.push(Frozen.of(record))
+  }
+
+  records
 }
 
 fn is_kind(cell: Str) -> Bool { Kind.from_name(cell.lower_ascii()) is not none }
@@ -77,7 +94,7 @@ fn read_features(text: Str) -> FeatureIndex {
       else fail row.wrong_cell("kind", "comic or column")
     key = names.key(name)
     if index.has(key) { fail row.mistake("{name} is listed twice") }
-    index[key] = Frozen.of(Feature { name, kind, contracts: [] })
+    index[key] = Feature { name, kind, contracts: [] }
   }
 
   index
@@ -110,11 +127,11 @@ fn read_circulation(text: Str) -> PaperIndex {
 
     // Every paper gets a county's first spelling, so that "LAKE" overlaps "Lake".
     county = county_spellings.get_or_insert(county_key, spelling)
-    edit entry = index.get_or_insert_by(paper_key, () => Frozen.of(Paper.new(name)))
-    entry.edit_value(paper => {
+    edit paper = index.get_or_insert_by(paper_key, () => Paper.new(name))
+    {
       paper.weekday.add(county, weekday)
       paper.sunday.add(county, sunday)
-    }) catch e {
+    } catch e {
       fail row.mistake(match e {
         :listed_twice => "{name} already has a row for {county}"
         :too_many_copies => "{name} has too many copies to add up"
@@ -140,7 +157,7 @@ fn read_copies(row: Sheet, column: Str) -> Copies {
   fail row.wrong_cell(column, "a whole number of copies")
 }
 
-fn add_contracts(text: Str, holders: PaperIndex, edit features: FeatureIndex) {
+fn add_contracts(text: Str, holders: HolderIndex, edit features: FeatureIndex) {
   claim if succeeds {
     contract_count(features.values())
       == contract_count((old features).values()) + sheet.filled_rows(text)
@@ -154,13 +171,13 @@ fn add_contracts(text: Str, holders: PaperIndex, edit features: FeatureIndex) {
       == contract_count((old features).values()) + sheet.filled_rows(text)
 
     name = row.required("feature")
-    edit entry = features.get(names.key(name)) else fail row.mistake("{name} isn't in features.csv")
-    contract = read_contract(row, holders)
-    entry.edit_value(feature => feature.contracts.push(contract))
+    edit feature =
+      features.get(names.key(name)) else fail row.mistake("{name} isn't in features.csv")
+    feature.contracts.push(read_contract(row, holders))
   }
 }
 
-fn read_contract(row: Sheet, holders: PaperIndex) -> Contract {
+fn read_contract(row: Sheet, holders: HolderIndex) -> Contract {
   id = row.required("contract")
   name = row.required("paper")
   holder = holders.get(names.key(name)) else fail row.mistake("{name} isn't in circulation.csv")
