@@ -14,6 +14,19 @@ pub spec fn Feature.allows(self, sale: Sale) -> Bool {
   every contract in @contracts { not sale.clashes_with(contract) }
 }
 
+// Whether two contracts that name the same holder always have the same figures for it.
+pub spec fn has_one_paper_per_name(features: [Frozen<Feature>]) -> Bool {
+  every feature in features {
+    every other in features {
+      every a in feature.contracts {
+        every b in other.contracts {
+          a.holder.name != b.holder.name or identical(a.holder, b.holder)
+        }
+      }
+    }
+  }
+}
+
 pub table Status | title: Str {
   available      | "Available"
   soon           | "Soon free"

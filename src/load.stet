@@ -15,7 +15,12 @@ type HolderIndex = Map<Text, Frozen<Paper>>
 type FeatureIndex = Map<Text, Feature>
 
 // Both lists are sorted by name.
-pub data Syndicate { papers: List<Frozen<Paper>>, features: List<Frozen<Feature>> }
+pub type Syndicate {
+  pub readonly papers: List<Frozen<Paper>>,
+  pub readonly features: List<Frozen<Feature>>,
+}
+  // So what's found out about one contract's holder is true of all that have its name.
+  claim catalog.has_one_paper_per_name(@features)
 
 spec fn contract_count(features: [Feature]) -> Int {
   features.sum(feature => feature.contracts.size)
@@ -157,11 +162,24 @@ fn read_copies(row: Sheet, column: Str) -> Copies {
   fail row.wrong_cell(column, "a whole number of copies")
 }
 
+spec fn are_held_by(features: FeatureIndex, holders: HolderIndex) -> Bool {
+  every _, feature in features {
+    every contract in feature.contracts {
+      holders.get(names.key(contract.holder.name)) is some(paper)
+        and identical(paper, contract.holder)
+    }
+  }
+}
+
 fn add_contracts(text: Str, holders: HolderIndex, edit features: FeatureIndex) {
   claim if succeeds {
     contract_count(features.values())
       == contract_count((old features).values()) + sheet.filled_rows(text)
   }
+
+  proved require every key, paper in holders { names.key(paper.name) == key }
+  proved require are_held_by(features, holders)
+  claim are_held_by(features, holders)
 
   columns = ["contract", "feature", "paper", "editions", "starts", "ends", "exclusive", "limit"]
   var row =

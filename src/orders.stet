@@ -1,5 +1,6 @@
 // A sale or a renewal that the salesperson has confirmed, and the row of contracts.csv that records
 // it.
+import ./catalog { Feature }
 import ./contracts { Contract }
 import ./load { Files, Syndicate }
 import ./names
@@ -116,14 +117,46 @@ pub fn Approval.enter(self, files: Files, before: Syndicate) -> Entry {
   text = sheet.with_row(files.contracts, cells(before.features[@place].name, @contract))
 
   // A row that was written wrongly would mislead everyone who shares the folder, so read it back.
-  var expected = copy before
-  expected.features[@place].edit_value(feature => feature.contracts.push(@contract))
+  var expected = copy before.features
+  expected[@place].edit_value(feature => feature.contracts.push(@contract))
   after = load.parse(files.features, files.circulation, text) catch e {
     panic("the new row can't be read: {e}")
   }
 
-  if after != expected { panic("the new row reads back as another sale") }
+  if after.papers != before.papers or not are_same(after.features, expected) {
+    panic("the new row reads back as another sale")
+  }
+
   Entry { contracts: text, syndicate: after }
+}
+
+// This is `==`, except that it compares a holder's counties once, and not for each contract. That's
+// enough, since records have one paper for each name.
+fn are_same(features: [Frozen<Feature>], others: [Frozen<Feature>]) -> Bool {
+  if features.size != others.size { return false }
+
+  var compared = Set<Text>()
+  for place, feature in features {
+    Feature { name, kind, contracts: rows } = others[place].value
+    if (feature.name, feature.kind, feature.contracts.size) != (name, kind, rows.size) {
+      return false
+    }
+
+    for at, contract in feature.contracts {
+      Contract { id, holder, editions, period, promise } = rows[at]
+      if contract.id != id or contract.holder.name != holder.name { return false }
+      if (contract.editions, contract.period, contract.promise) != (editions, period, promise) {
+        return false
+      }
+
+      if not compared.has(holder.name) {
+        if contract.holder != holder { return false }
+        compared.add(holder.name)
+      }
+    }
+  }
+
+  true
 }
 
 fn cells(feature: Str, contract: Contract) -> Map<Text, Text> {

@@ -140,3 +140,28 @@ test "any reference and terms read back, whatever the names have in them" (
     },
   ]
 }
+
+test "the check of a new row tells records apart just as == does" {
+  sample = samples.texts()
+  (before, after) = each(
+    ("C-109", each("C-109", "C-190")),
+    ("Under the Hood", "Under the Hoop"),
+    ("Hood,column", "Hood,comic"),
+    ("Marmalade,comic\n", "Marmalade,comic\nZoo,comic\n"),
+    ("C-114,Under the Hood", "C-114,The Patient Gardener"),
+    ("Hood,Harbor City Star", "Hood,Granite Ledger"),
+    ("Star,weekday,2021", "Star,both,2021"),
+    ("2021-01-01", "2021-01-02"),
+    ("2025-12-31", "2025-12-30"),
+    ("weekday,5\n", each("both,5\n", "weekday,5.01\n", "none,\n")),
+    ("Star,Tidewater,4000", "Star,Tidewater,4001"),
+  )
+  changed = load.parse(
+    sample.features.replace(before, after),
+    sample.circulation.replace(before, after),
+    sample.contracts.replace(before, after),
+  )
+  (one, other) = (sample.records().features, changed.features)
+  expect (one == other) == (before == after)
+  expect are_same(one, other) == (one == other) and are_same(other, one) == (one == other)
+}
