@@ -1,7 +1,7 @@
 // Divides the features into those that are available, soon to be free, and blocked.
 import ./contracts { Contract, Sale }
-import ./overlap { Percent }
-import ./papers { Edition }
+import ./overlap { Percent, Shared }
+import ./papers { Edition, Paper }
 import ./periods { Day }
 
 // A feature is soon to be free if putting the sale off by this many days or fewer would clear it.
@@ -27,6 +27,31 @@ pub spec fn has_one_paper_per_name(features: [Frozen<Feature>]) -> Bool {
   }
 }
 
+// The copies that one paper shares with each holder, by the holder's name.
+pub type Overlaps = Map<Text, Shared>
+
+spec fn are_right(known: Overlaps, feature: Feature, customer: Paper) -> Bool {
+  every contract in feature.contracts {
+    overlap.is_right(known.get(contract.holder.name), contract.holder, customer)
+  }
+}
+
+// A paper may have thousands of contracts and thousands of counties, so those are added up once.
+pub fn overlaps(features: [Frozen<Feature>], customer: Paper) -> Overlaps {
+  proved require has_one_paper_per_name(features)
+  claim every feature in features { are_right(result, feature, customer) }
+
+  var known = Overlaps()
+  for feature in features {
+    for contract in feature.contracts {
+      holder = contract.holder
+      if not known.has(holder.name) { known[holder.name] = Shared.new(holder, customer) }
+    }
+  }
+
+  known
+}
+
 pub table Status | title: Str {
   available      | "Available"
   soon           | "Soon free"
@@ -39,9 +64,11 @@ pub data Listing {
   status: Status,
   free_from: Day?,            // The first day on which the sale could start, if there is one.
   obstacles: List<Contract>,  // The contracts in the way.
+  is_kept_by_promise: Bool,   // Only the sale's promise keeps it from being available.
 }
 
-pub fn judge(feature: Frozen<Feature>, sale: Sale) -> Listing {
+pub fn judge(feature: Frozen<Feature>, sale: Sale, known: Overlaps = Overlaps()) -> Listing {
+  proved require are_right(known, feature, sale.customer)
   claim identical(result.feature, feature)
   claim (result.status is :available) == feature.allows(sale)
   claim (result.status is :soon) == (result.free_from is some(day) and 1 <= day - sale.start <= 90)
@@ -49,6 +76,8 @@ pub fn judge(feature: Frozen<Feature>, sale: Sale) -> Listing {
     result.obstacles,
     feature.contracts.filter(contract => sale.clashes_with(contract)),
   )
+  claim result.is_kept_by_promise
+    == (not feature.allows(sale) and feature.allows(Sale { ..sale, limit: none }))
   claim if result.free_from is some(day) {
     sale.start <= day <= sale.term.latest_start() and feature.allows(Sale { ..sale, start: day })
   }
@@ -60,9 +89,16 @@ pub fn judge(feature: Frozen<Feature>, sale: Sale) -> Listing {
     }
   }
 
-  contested = feature.contracts.filter(contract => sale.contested_editions(contract) is not none)
+  contested = contesting(feature, sale, known)
   taken = contested.map(contract => contract.period)
   free_from = periods.first_clear_start(taken, sale.term, sale.start)
+  prove every day: Day {
+    if day <= sale.term.latest_start() and feature.allows(Sale { ..sale, start: day }) {
+      (every contract in contested { not contract.period.overlaps(sale.term.starting(day)) })
+        and periods.is_clear(taken, sale.term, day)
+    }
+  }
+
   status: Status = match free_from {
     some(day) if day == sale.start => :available
     some(day) if day - sale.start <= soon_days => :soon
@@ -72,12 +108,45 @@ pub fn judge(feature: Frozen<Feature>, sale: Sale) -> Listing {
   // Without this step, the claim on the obstacles takes a long search.
   proof filter_twice(
     feature.contracts,
-    contract => sale.contested_editions(contract) is not none,
+    contract => contests(contract, sale),
     contract => contract.period.overlaps(sale.period()),
     contract => sale.clashes_with(contract),
   )
   obstacles = contested.filter(contract => contract.period.overlaps(sale.period()))
-  Listing { feature, status, free_from, obstacles }
+  is_kept_by_promise =
+    status is not :available and are_only_in_way_of_promise(obstacles, sale, known)
+  Listing { feature, status, free_from, obstacles, is_kept_by_promise }
+}
+
+// Whether the two can't both run, whatever their dates.
+spec fn contests(contract: Contract, sale: Sale) -> Bool {
+  any edition: Edition {
+    sale.editions.has(edition)
+      and (contract.forbids(sale.customer, edition) or contract.intrudes_on(sale, edition))
+  }
+}
+
+fn contesting(feature: Feature, sale: Sale, known: Overlaps) -> List<Contract> {
+  proved require are_right(known, feature, sale.customer)
+  claim identical(result, feature.contracts.filter(contract => contests(contract, sale)))
+
+  feature.contracts.filter(
+    contract => sale.contested_editions(contract, known.get(contract.holder.name)) is not none
+  )
+}
+
+fn are_only_in_way_of_promise(obstacles: [Contract], sale: Sale, known: Overlaps) -> Bool {
+  proved require every contract in obstacles {
+    overlap.is_right(known.get(contract.holder.name), contract.holder, sale.customer)
+  }
+
+  claim result
+    == every contract in obstacles { not contests(contract, Sale { ..sale, limit: none }) }
+
+  unpromised = Sale { ..sale, limit: none }
+  obstacles.all(
+    contract => unpromised.contested_editions(contract, known.get(contract.holder.name)) is none
+  )
 }
 
 proof fn filter_twice<T: Exact>(
@@ -88,13 +157,6 @@ proof fn filter_twice<T: Exact>(
 ) {
   require every item in items { both(item) == (first(item) and second(item)) }
   claim identical(items.filter(first).filter(second), items.filter(both))
-}
-
-// Whether it's only the sale's promise that keeps the feature from being available.
-pub fn Listing.is_kept_by_promise(self, sale: Sale) -> Bool {
-  unpromised = Sale { ..sale, limit: none }
-  @status is not :available
-    and @obstacles.all(contract => unpromised.contested_editions(contract) is none)
 }
 
 // Returns the lowest limit with which the feature is available, whatever limit the sale has now.
@@ -126,17 +188,29 @@ pub type Catalog { pub readonly sale: Sale, pub readonly listings: List<Listing>
 
 // Lists the available features, then those that are soon free by date, and then the blocked ones.
 pub fn Catalog.new(features: [Frozen<Feature>], sale: Sale) -> Catalog {
+  proved require has_one_paper_per_name(features)
   claim identical(result.sale, sale)
   claim result.listings.size == features.size
-  claim is_permutation(result.listings, features.map(feature => judge(feature, sale)))
+  claim is_permutation(
+    result.listings,
+    features.map(feature => judge(feature, sale, overlaps(features, sale.customer))),
+  )
 
-  var listings = features.map(feature => judge(feature, sale))
+  known = overlaps(features, sale.customer)
+  var listings = features.map(feature => judge(feature, sale, known))
   listings.sort_by(listing => listing.rank())
   Catalog { sale, listings }
 }
 
 fn Listing.rank(self) -> (Int, Day) {
   (Int(@status), if @status is :soon and @free_from is some(day) { day } else { 0 })
+}
+
+// Adding up the overlaps beforehand changes no answer, so all below is true of the catalog too.
+pub proof fn overlaps_change_nothing(feature: Frozen<Feature>, sale: Sale, known: Overlaps) {
+  require are_right(known, feature, sale.customer)
+
+  claim identical(judge(feature, sale, known), judge(feature, sale))
 }
 
 // A paper never finds, on any day of its promise, that a rival was offered its feature.
@@ -216,7 +290,7 @@ pub proof fn free_day_is_first_available(feature: Frozen<Feature>, sale: Sale, s
 
 // The promise is blamed exactly when dropping it would make the feature available.
 pub proof fn promise_is_rightly_blamed(feature: Frozen<Feature>, sale: Sale) {
-  claim judge(feature, sale).is_kept_by_promise(sale)
+  claim judge(feature, sale).is_kept_by_promise
     == (not feature.allows(sale) and feature.allows(Sale { ..sale, limit: none }))
 }
 

@@ -1,5 +1,5 @@
 // Contracts, and the rules for whether one is in the way of a sale.
-import ./overlap { Percent }
+import ./overlap { Percent, Shared }
 import ./papers { Edition, Editions, Paper }
 import ./periods { Day, Period, Term }
 
@@ -96,8 +96,15 @@ pub spec fn Sale.clashes_with(self, contract: Contract) -> Bool {
     })
 }
 
-// Returns why the contract rules out the sale in this edition, whatever their dates.
-pub fn Sale.conflict(self, contract: Contract, edition: Edition) -> Conflict? {
+// Returns why the contract rules out the sale in this edition, whatever their dates. Here and
+// below, `known` saves adding up the copies that the two papers share.
+pub fn Sale.conflict(
+  self,
+  contract: Contract,
+  edition: Edition,
+  known: Shared? = none,
+) -> Conflict? {
+  proved require overlap.is_right(known, contract.holder, @customer)
   claim (result is not none) == (@editions.has(edition) and contract.forbids(@customer, edition))
   claim if result is some(conflict) {
     match conflict {
@@ -117,12 +124,14 @@ pub fn Sale.conflict(self, contract: Contract, edition: Edition) -> Conflict? {
       contract.holder.circulation(edition),
       @customer.circulation(edition),
       promise.limit,
+      known?.copies(edition),
     )
   if is_rival { :rival(promise.limit) } else { none }
 }
 
 // Whether `buyer` carries the feature on a day and in an edition that this contract rules out.
-pub fn Contract.is_broken_by(self, buyer: Contract) -> Bool {
+pub fn Contract.is_broken_by(self, buyer: Contract, known: Shared? = none) -> Bool {
+  proved require overlap.is_right(known, @holder, buyer.holder)
   claim result
     == (@period.overlaps(buyer.period) and any edition: Edition {
       buyer.editions.has(edition) and @forbids(buyer.holder, edition)
@@ -136,17 +145,29 @@ pub fn Contract.is_broken_by(self, buyer: Contract) -> Bool {
   }
 
   @period.overlaps(buyer.period)
-    and (sale.conflict(self, :weekday) is not none or sale.conflict(self, :sunday) is not none)
+    and (sale.conflict(self, :weekday, known) is not none
+      or sale.conflict(self, :sunday, known) is not none)
 }
 
 // Returns the sale's limit if the contract would pass it in this edition, whatever their dates.
-pub fn Sale.broken_limit(self, contract: Contract, edition: Edition) -> Percent? {
+pub fn Sale.broken_limit(
+  self,
+  contract: Contract,
+  edition: Edition,
+  known: Shared? = none,
+) -> Percent? {
+  proved require overlap.is_right(known, contract.holder, @customer)
   claim (result is not none) == (@editions.has(edition) and contract.intrudes_on(self, edition))
   claim result is none or result == @limit
 
   limit = try @limit
   is_broken = @meets(contract, edition)
-    and overlap.exceeds(@customer.circulation(edition), contract.holder.circulation(edition), limit)
+    and overlap.exceeds(
+      @customer.circulation(edition),
+      contract.holder.circulation(edition),
+      limit,
+      known?.copies(edition),
+    )
   if is_broken { limit } else { none }
 }
 
@@ -170,19 +191,23 @@ fn Sale.meets(self, contract: Contract, edition: Edition) -> Bool {
     and contract.holder.name != @customer.name
 }
 
-fn Sale.is_contested(self, contract: Contract, edition: Edition) -> Bool {
-  @conflict(contract, edition) is not none or @broken_limit(contract, edition) is not none
+fn Sale.is_contested(self, contract: Contract, edition: Edition, known: Shared?) -> Bool {
+  proved require overlap.is_right(known, contract.holder, @customer)
+
+  @conflict(contract, edition, known) is not none
+    or @broken_limit(contract, edition, known) is not none
 }
 
 // Returns the editions in which the two can't both run, whatever their dates.
-pub fn Sale.contested_editions(self, contract: Contract) -> Editions? {
+pub fn Sale.contested_editions(self, contract: Contract, known: Shared? = none) -> Editions? {
+  proved require overlap.is_right(known, contract.holder, @customer)
   claim every edition: Edition {
     (result is some(contested) and contested.has(edition))
       == (@editions.has(edition)
         and (contract.forbids(@customer, edition) or contract.intrudes_on(self, edition)))
   }
 
-  match (@is_contested(contract, :weekday), @is_contested(contract, :sunday)) {
+  match (@is_contested(contract, :weekday, known), @is_contested(contract, :sunday, known)) {
     (true, true) => :both
     (true, false) => :weekday
     (false, true) => :sunday

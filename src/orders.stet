@@ -75,9 +75,11 @@ pub fn Order.approve(self, syndicate: Syndicate) -> Approval {
     fail Refusal.old_row_changed
   }
 
+  overlaps = catalog.overlaps(syndicate.features, holder)
   for signed in rows {
-    if signed.is_broken_by(contract) { fail Refusal.breaks(signed) }
-    if contract.is_broken_by(signed) { fail Refusal.broken_by(signed) }
+    known = overlaps.get(signed.holder.name)
+    if signed.is_broken_by(contract, known) { fail Refusal.breaks(signed) }
+    if contract.is_broken_by(signed, known) { fail Refusal.broken_by(signed) }
   }
 
   if other_holder(syndicate, contract.id, holder.name) is some(other) {

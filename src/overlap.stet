@@ -1,5 +1,5 @@
 // How much of its readership a paper shares with another.
-import ./papers { Circulation, Copies }
+import ./papers { Circulation, Copies, Edition, Paper }
 
 pub type Hundredths = Decimal(2)
 pub type Percent = Hundredths where 0 <= it <= 100
@@ -59,10 +59,45 @@ spec fn in_pair(a: MapEntry<Text, Copies>, b: MapEntry<Text, Copies>) -> Int {
   if a.key == b.key { min(a.value, b.value) } else { 0 }
 }
 
-pub fn exceeds(holder: Circulation, other: Circulation, limit: Percent) -> Bool {
+// Pass the shared copies as `known` if they've been added up already.
+pub fn exceeds(
+  holder: Circulation,
+  other: Circulation,
+  limit: Percent,
+  known: Copies? = none,
+) -> Bool {
+  proved require known is none or known == copies_in_common(holder, other)
   claim result == shares_more_than(holder, other, limit)
 
-  i128(shared_copies(holder, other)) * units_in_whole > i128(holder.total) * limit.units
+  shared = known else shared_copies(holder, other)
+  i128(shared) * units_in_whole > i128(holder.total) * limit.units
+}
+
+// The copies that two papers share.
+pub data Shared { weekday: Copies, sunday: Copies }
+
+pub fn Shared.new(one: Paper, other: Paper) -> Shared {
+  claim is_right(result, one, other)
+
+  proof sharing_is_mutual(one.weekday, other.weekday)
+  proof sharing_is_mutual(one.sunday, other.sunday)
+  Shared {
+    weekday: shared_copies(one.weekday, other.weekday),
+    sunday: shared_copies(one.sunday, other.sunday),
+  }
+}
+
+pub fn Shared.copies(self, edition: Edition) -> Copies {
+  if edition is :sunday { @sunday } else { @weekday }
+}
+
+// Whether `known`, if there is one, is what these papers share, either way round.
+pub spec fn is_right(known: Shared?, one: Paper, other: Paper) -> Bool {
+  shared = known else return true
+  shared.weekday == copies_in_common(one.weekday, other.weekday)
+    and shared.weekday == copies_in_common(other.weekday, one.weekday)
+    and shared.sunday == copies_in_common(one.sunday, other.sunday)
+    and shared.sunday == copies_in_common(other.sunday, one.sunday)
 }
 
 // This never decides a sale. It rounds up, so that a share that's over a limit never looks equal to

@@ -62,7 +62,7 @@ pub fn nothing_to_renew(feature: Str, sale: Sale, reason: NothingToRenew) -> Tex
 
 // A few words for a listing's row in the catalog.
 pub fn summary(listing: Listing, sale: Sale) -> Text {
-  is_promise = listing.is_kept_by_promise(sale)
+  is_promise = listing.is_kept_by_promise
   if listing.status is :soon and listing.free_from is some(day) {
     return "Free from {day_text(day)}{if is_promise { " (your promise)" } else { "" }}"
   }
