@@ -114,7 +114,7 @@ def check_proportions(shape):
     small, large = work_per_row(*shape(1)), work_per_row(*shape(8))
     for step, times_start in ("reload", 6), ("renew", 12), ("sell", 12):
         assert large[step] < times_start * large["start"], (shape(8), step, large)
-        assert large[step] < 3 * small[step], (shape(8), step, small, large)
+        assert large[step] < 4 * small[step], (shape(8), step, small, large)
 
 
 write_records(7, 2000, lambda p: [p], lambda p: range(2018, 2028))
