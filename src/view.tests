@@ -80,6 +80,34 @@ test "picking a customer divides the catalog" {
     """)
 }
 
+fn catalog_at_80_columns(customer: Str, take app: App) -> Text {
+  var session = ui.Session.new((80, 24))
+  _ = render(edit session, edit app)
+  session.send_keys("/{customer}\r\r", uses_alt: false)
+  tidy(render(edit session, edit app).text())
+}
+
+test "a customer's own contract shows as already bought, even if it ends soon or isn't alone" {
+  (customer, row) = each(
+    ("bugle", "Soon free Gravel Road comic Already bought. Free from 2027-03-01"),
+    ("bugle", "Soon free Capitol Notebook column Already bought. Free from 2027-04-01"),
+    ("star", "Blocked Capitol Notebook column Already bought and 1 more"),
+    ("courier", "Soon free Gravel Road comic Free from 2027-03-01"),
+  )
+  expect catalog_at_80_columns(customer, app_with(samples.syndicate())).contains("{row}\n")
+}
+
+test "that reason is whole in a catalog that's long enough for a scroll bar" {
+  var files = samples.texts()
+  for number in 10..40 {
+    files.features.add("Strip {number},comic\n")
+    files.contracts.add("C-9,Strip {number},Birchwood Bugle,weekday,2027-01-01,2027-02-28,none,\n")
+  }
+
+  expect catalog_at_80_columns("bugle", app_with(files.records()))
+    .contains("Strip 10 comic Already bought. Free from 2027-03-01\n")
+}
+
 test "a, s and b jump to their groups" {
   expect selection_after("\rb").contains("Barnacle Bay")
   expect selection_after("\rbs").contains("Gravel Road")
