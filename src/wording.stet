@@ -62,6 +62,11 @@ pub fn nothing_to_renew(feature: Str, sale: Sale, reason: NothingToRenew) -> Tex
 
 // A few words for a listing's row in the catalog.
 pub fn summary(listing: Listing, sale: Sale) -> Text {
+  // The salesperson never takes the customer's own feature for a prospect.
+  claim if listing.obstacles.any(contract => contract.holder.name == sale.customer.name) {
+    result.starts_with("Already bought")
+  }
+
   is_promise = listing.is_kept_by_promise
   if listing.status is :soon and listing.free_from is some(day) {
     return "Free from {day_text(day)}{if is_promise { " (your promise)" } else { "" }}"
