@@ -68,12 +68,14 @@ pub fn summary(listing: Listing, sale: Sale) -> Text {
   }
 
   is_promise = listing.is_kept_by_promise
+  is_bought = listing.obstacles.any(contract => contract.holder.name == sale.customer.name)
   if listing.status is :soon and listing.free_from is some(day) {
+    if is_bought { return "Already bought. Free from {day_text(day)}" }
     return "Free from {day_text(day)}{if is_promise { " (your promise)" } else { "" }}"
   }
 
   first = listing.obstacles.min_by(contract => contract.period.first) else return ""
-  who: Text = if first.holder.name == sale.customer.name {
+  who: Text = if is_bought {
     "Already bought"
   } else if is_promise {
     "Only your promise: {first.holder.name}"
