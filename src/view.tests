@@ -375,6 +375,12 @@ test "a feature comes free on the first day from which the sale could run to its
   expect tidy(frame_after("\rl2027-03-31\r{keys}", app_with(syndicate)).text()).contains(shown)
 }
 
+test "a page doesn't deny that a feature is free for the first part of the sale" {
+  expect screen_after("\rl2027-12-31\r/{each("night", "barnacle")}\r\r")
+    .contains("\nBlocked: 1 contract in the way. No start lets the sale run to 2027-12-31.\n")
+  expect screen_after("\rl2027-08-31\r").contains("Available Night Shift")
+}
+
 test "a date that's refused or canceled changes nothing" {
   expect screen_after("\rf2027-02-30\r").contains("Type a date such as")
   expect screen_after("\rl2027-01-31\r").contains("The sale can't end before it starts.")
