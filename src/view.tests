@@ -7,6 +7,7 @@ import ./periods
 import ./wording
 import ./samples
 import ./catalog
+import ./contracts
 
 const down = "\x1b[B"
 const page_down = "\x1b[6~"
@@ -599,6 +600,32 @@ test "with any typed last day, a feature comes free on the first start that make
   }
 
   expect found == promised
+}
+
+test "with any customer and typed last day, a page says what trying every start shows" (
+  customer: u8,
+  last: Offset,
+) {
+  var app = app_with(samples.syndicate())
+  app.paper_row = customer % app.syndicate.papers.size
+  app.pick_customer()
+  answer(edit app, :first_day, date(-40))
+  answer(edit app, :last_day, date(last))
+  catalog_now = app.visit?.catalog else panic("no customer was picked")
+  for row, listing in catalog_now.listings {
+    if listing.status is :available { continue }
+
+    var sentence = "No start lets the sale run to {date(last)}."
+    for start in reverse -40..=last {
+      sale = contracts.Sale { ..catalog_now.sale, start: 20_850 + start }
+      if catalog.judge(listing.feature, sale).status is :available {
+        sentence = "This sale could start on {date(start)}."
+      }
+    }
+
+    app.select_feature(row)
+    expect tidy(frame_after("\r", app).text()).contains(" in the way. {sentence}\n")
+  }
 }
 
 fn answer(edit app: App, question: Question, typed: Str) {
