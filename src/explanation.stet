@@ -58,7 +58,7 @@ fn verdict(listing: Listing, sale: Sale) -> Text {
   state = "{listing.status.title}: {listing.obstacles.size.with_noun("contract")} in the way."
   match listing.free_from {
     some(day) => "{state} This sale could start on {day_text(day)}."
-    none if sale.term is :until(_) => "{state} It isn't free before the sale ends."
+    none if sale.term is :until(last) => "{state} No start lets the sale run to {day_text(last)}."
     none => "{state} Waiting won't free it."
   }
 }

@@ -369,7 +369,7 @@ test "a feature comes free on the first day from which the sale could run to its
     ("f2027-03-01\r", "Available Gravel Road"),
     (
       "f2027-03-01\rf2027-02-01\rl2027-04-14\r/second\r\r",
-      "Blocked: 1 contract in the way. It isn't free before the sale ends.",
+      "Blocked: 1 contract in the way. No start lets the sale run to 2027-04-14.",
     ),
     ("l2027-04-15\r", "Soon free Second Helpings column Free from 2027-04-15"),
   )
