@@ -81,10 +81,10 @@ test "picking a customer divides the catalog" {
     """)
 }
 
-fn catalog_at_80_columns(customer: Str, take app: App) -> Text {
-  var session = ui.Session.new((80, 24))
+fn screen_at(columns: Int, keys: Str, take app: App) -> Text {
+  var session = ui.Session.new((columns, 24))
   _ = render(edit session, edit app)
-  session.send_keys("/{customer}\r\r", uses_alt: false)
+  session.send_keys(keys, uses_alt: false)
   tidy(render(edit session, edit app).text())
 }
 
@@ -95,7 +95,7 @@ test "a customer's own contract shows as already bought, even if it ends soon or
     ("star", "Blocked Capitol Notebook column Already bought and 1 more"),
     ("courier", "Soon free Gravel Road comic Free from 2027-03-01"),
   )
-  expect catalog_at_80_columns(customer, app_with(samples.syndicate())).contains("{row}\n")
+  expect screen_at(80, "/{customer}\r\r", app_with(samples.syndicate())).contains("{row}\n")
 }
 
 test "that reason is whole in a catalog that's long enough for a scroll bar" {
@@ -105,7 +105,7 @@ test "that reason is whole in a catalog that's long enough for a scroll bar" {
     files.contracts.add("C-9,Strip {number},Birchwood Bugle,weekday,2027-01-01,2027-02-28,none,\n")
   }
 
-  expect catalog_at_80_columns("bugle", app_with(files.records()))
+  expect screen_at(80, "/bugle\r\r", app_with(files.records()))
     .contains("Strip 10 comic Already bought. Free from 2027-03-01\n")
 }
 
@@ -228,6 +228,13 @@ test "every word of a county's name can be read, on both screens that list count
   screen = tidy(render(edit session, edit app).text())
   expect words.all(word => screen.contains(word))
   expect screen.lines().any(line => line.contains(words[0]) and line.ends_with(" {figures}"))
+}
+
+test "the first screen can be read in a narrow window" {
+  screen = screen_at(each(50, 60), "/star\r", app_with(samples.syndicate()))
+  expect screen.contains("All counties 120,000 160,000")
+    and screen.contains("Tidewater 4,000 5,000")
+  expect samples.syndicate().papers.all(paper => screen.contains(paper.name))
 }
 
 test "the last of many papers can be picked" {
