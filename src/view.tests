@@ -237,6 +237,54 @@ test "the first screen can be read in a narrow window" {
   expect samples.syndicate().papers.all(paper => screen.contains(paper.name))
 }
 
+type Wide = Int where 50 <= it <= 130
+type Letters = Int where 1 <= it <= 12
+type Sold = Int where 1 <= it <= 1 << 56
+type Between = space | comma | hyphen | brackets
+
+test "from 50 columns up, a county's words and figures are whole on both screens that list them" (
+  columns: Wide,
+  lengths: (Letters, Letters),
+  between: Between,
+  sold: (Sold, Sold),
+  has_scroll_bar: Bool,
+) {
+  (first, second) = ("Z".repeat(lengths.0), "Q".repeat(lengths.1))
+  county: Text = match between {
+    :space => "{first} {second}"
+    :comma => "{first}, {second}"
+    :hyphen => "{first}-{second}"
+    :brackets => "{first} ({second})"
+  }
+
+  var figures = "Bugle,\"{county}\",{sold.0},{sold.1}\nStar,\"{county}\",{sold.1},0\n"
+  if has_scroll_bar {
+    for number in 10..40 {
+      figures.add("Bugle,Zone {number},1,0\nStar,Zone {number},1,0\n")
+    }
+  }
+
+  app = app_with(
+    load.parse(
+      "feature,kind\nStrip,comic",
+      "paper,county,weekday,sunday\n{figures}",
+      """
+        contract,feature,paper,editions,starts,ends,exclusive,limit
+        1,Strip,Star,weekday,2020-01-01,,weekday,0
+        """,
+    )
+  )
+  screens: [(Str, [Int])] = [
+    ("", [sold.0, sold.1]),
+    ("\r\r", [sold.1, sold.0, min(sold.0, sold.1)]),
+  ]
+  for (keys, counts) in screens {
+    words = screen_at(columns, keys, app).words().list()
+    expect county.words().all(word => words.has(word))
+    expect " {words.join(" ")} ".contains(" {counts.map(count => count.with_commas()).join(" ")} ")
+  }
+}
+
 test "the last of many papers can be picked" {
   app = app_with_only(List.filled_by(90, n => "Paper {n + 10},Lake,1,1").join("\n"))
   expect frame_after("\x1b[F\r", app).text().contains("Selling to Paper 99")
