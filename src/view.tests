@@ -195,6 +195,22 @@ test "scrolling a long page reaches every contract and county, even after a date
   }
 }
 
+test "scrolling a narrow page reaches every county, though their figures go below them" {
+  var files = samples.texts()
+  for number in 10..40 {
+    for paper in ["Alder Falls Courier", "Harbor City Star"] {
+      files.circulation.add("{paper},Westmoreland {number},{number}00,0\n")
+    }
+  }
+
+  seen = List
+    .filled_by(8, n => screen_at(50, "\r/barn\r\r{page_down.repeat(n)}", app_with(files.records())))
+    .join("\n")
+  for number in 10..40 {
+    expect seen.contains("Westmoreland {number}\n{(number * 100).with_commas()} ")
+  }
+}
+
 test "scrolling the first screen reaches every county of a paper" {
   seen = scrolled_screens("\t", page_down, 2)
   for number in 10..40 { expect seen.contains("County {number} 2,000,000 0\n") }

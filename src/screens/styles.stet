@@ -14,11 +14,19 @@ pub table of_status(status: Status) -> Style {
   :blocked   => Style { color: :red, bold: true }
 }
 
+// The title wraps, since a county may end in its state. If a word of it has no room beside the
+// figures, they go below.
 pub fn figures_row(title: Str, cells: [Text], style: Style) {
-  ui.row(() => {
-    ui.text(title, style: style, width: :fill)  // This wraps, since a county may end in its state.
-    for cell in cells {
-      ui.label(cell, style: style, align: :right, width: :fixed(11))
+  figures = cells.map(cell => " {cell}".pad_start(11)).join("")
+  ui.with_size(height: :fit, (columns, _) => {
+    if title.words().all(word => tui.display_width(word) <= columns - figures.size) {
+      ui.row(() => {
+        ui.text(title, style: style, width: :fill)
+        ui.label(figures, style: style)
+      })
+    } else {
+      ui.text(title, style: style)
+      ui.text(figures, style: style, align: :right)
     }
   })
 }
