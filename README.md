@@ -44,7 +44,11 @@ A feature that's soon free is marked "(your promise)" if nothing else is in its 
 
 The sale is judged again on the files as they are when you press Enter. If they have a mistake, the feature is no longer available or the row can't be written, the screen says so and nothing changes.
 
+From Enter until there's an outcome, the screen says that it's recording, and keys do nothing, then or later. Ctrl-C still quits, and prints whether the row was recorded. The outcome stays on the screen through Enter and Escape, and any other key clears it. All of this goes for a renewal too.
+
 ### Renewing a contract
+A feature that the customer's own contract is in the way of is marked "Already bought". One that's due for renewal reads like "Already bought. Free from 2027-03-01".
+
 `c`, on a feature or its page, continues the customer's contract for 52 more weeks. For the Courier, press `/`, type `dewey`, press Enter and then `c`. Check the terms, keep or change the old reference, and press Enter. contracts.csv gains:
 
     C-110,Dewey & Decimal,Alder Falls Courier,both,2029-01-01,2029-12-30,both,20
@@ -77,7 +81,7 @@ At first the sale is for every edition that the customer prints, starts today or
 | `r` | Read the files again. If they have a mistake, you keep the earlier records, under a warning that stays until they load |
 | `q` | Quit |
 
-A term from `t` moves with the start. A last day that you type stays put until you use `l` or `t` again, and a start after it is refused. A feature then comes free on the first day from which the sale could run to that last day, and is blocked if there's none.
+A term from `t` moves with the start. A last day that you type stays put until you use `l` or `t` again, and a start after it is refused. A feature then comes free on the first day from which the sale could run to that last day, and is blocked if there's none. A shorter sale may still be available.
 
 ## Your own records
 Put three UTF-8 CSV files in a folder, like those in sample/. The program only adds rows to contracts.csv, and never changes the other two.
@@ -114,6 +118,7 @@ Each of these loads without a warning, and can get a feature offered to a rival.
 - A feature is available exactly when the sale would break no contract on any of its days, and none would break its promise, including contracts that start later. Selling a paper what it has already bought counts as breaking one. The catalog lists every feature once.
 - The contracts found to be in the way are exactly those, and a feature that isn't available has at least one. The promise alone is blamed exactly when dropping it would make the feature available.
 - A feature has a lowest limit exactly when it would be available with no promise. That limit and every higher one make it available, and no lower one does.
+- If one of the customer's own contracts is in the way, the reason for the catalog begins "Already bought". Drawing it is only tested.
 - Another paper's Sunday-only promise neither blocks nor delays a weekday sale. That paper's carrying the feature on weekdays may still break the sale's own promise.
 - Rivalry is decided from whole copies, with no rounding. The rounded percentage is over the limit exactly when the true one is.
 - The day that a feature comes free is the first on which the whole sale could start, keeping its term or its typed last day. Starting then makes it available, and no start in between does. It's soon free exactly when that's 1 to 90 days after the chosen start. A day that's written as a date reads back as the same day.
@@ -127,7 +132,7 @@ Each of these loads without a warning, and can get a feature offered to a rival.
 
 Before each save, the program checks that the new row reads back as what was approved, and that all other records are the same.
 
-The rest is only tested: that the sale being approved is the one on the screen, that a fair one is approved, and that the screen then reports the outcome and counts the new row. So is saving: that it's contracts.csv that is replaced, whole or not at all, and only if it hasn't changed. Those tests have a colleague's sale, a kill, a failing disk and a power cut at each step, and six real programs that record at once.
+The rest is only tested: that the sale being approved is the one on the screen, that a fair one is approved, and that the screen then reports the outcome and counts the new row. So is that keys do nothing meanwhile, and that Ctrl-C prints the truth. So is saving: that it's contracts.csv that is replaced, whole or not at all, and only if it hasn't changed. Those tests have a colleague's sale, a kill, a failing disk and a power cut at each step, and six real programs that record at once.
 
 **Renewing:**
 - Of the customer's rows in any of the sale's editions, the one that ends last is chosen. On a tie it's the one loaded last. That this is the lower one in the file is only tested.
@@ -148,6 +153,6 @@ It's only tested that your sale stays on the screen, unless the customer's copie
 These proofs are about what the program holds, and not about the keyboard or what's drawn. It's only tested that each key does its own job and no other, that a reload keeps the same customer, and that every screen warns of a failed reload. A change to the files isn't noticed until you press `r` or record a sale or a renewal, and they load.
 
 ## What's only tested or checked
-Drawing and scrolling the screens, the catalog's order and its Why column, reading the folder and the command line, and today's date are only tested. The answers are also tested against a day-by-day model, generated records are written out and read back, and the built program is run on 150,000 contracts, with 300 for each feature.
+Drawing and scrolling the screens, the catalog's order and the rest of its Why column, reading the folder and the command line, and today's date are only tested. The answers are also tested against a day-by-day model, generated records are written out and read back, and the built program is run on 150,000 contracts, with 300 for each feature. Reloading and recording are timed on records of eight shapes, and in six of them eight times the rows may not cost much more for each row. That's with no page open.
 
 The proofs say that an answer is right when it comes, and nothing about how long it takes. That nothing overflows or goes out of range is checked at run time.
