@@ -80,7 +80,7 @@ pub fn Shared.new(one: Paper, other: Paper) -> Shared {
   claim is_right(result, one, other)
 
   proof sharing_is_mutual(one.weekday, other.weekday)
-  proof sharing_is_mutual(one.sunday, other.sunday)
+  proof sharing_is_mutual(one.sunday, other.sunday)  // The same goes for either edition.
   Shared {
     weekday: shared_copies(one.weekday, other.weekday),
     sunday: shared_copies(one.sunday, other.sunday),
