@@ -1,8 +1,5 @@
 # Notes
 
-## Open questions for the owner
-- Should rule 15 cover an open page? A reload or a recording builds that page again, which takes as long as opening it did. That goes by the feature's contracts times their counties, so it's slow for thousands of one feature's contracts among papers with thousands of counties each.
-
 ## Rules that must always hold
 1. I'm never offered a feature if selling it would break a contract on any day of the sale, even a contract that starts later.
 2. A feature isn't kept from me unless a contract really is in the way, by its own terms or by my promise, and opening it shows me every such contract.
@@ -18,7 +15,7 @@
 12. A renewal leaves no day between the old row and the new one, and has the old row's feature, paper, editions and promise.
 13. Renewing changes neither the old row, nor the editions, dates and promise of the sale on my screen.
 14. No key that I press before a recording's outcome is shown can hide that outcome, or record anything more.
-15. Reloading and recording take time in proportion to the size of my files.
+15. Reloading and recording take time in proportion to the size of my files. If a page is open, building it again may also take as long as opening it did.
 16. A feature that's kept from the customer by its own contract always shows as already bought.
 
 ## Other rules
