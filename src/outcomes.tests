@@ -6,6 +6,7 @@ import server/scenarios { HostProcess }
 import ./main
 import ./scenes {
   add_row, added, confirm_and_wait, copy_sample, press, run_with, screen_of, start_on_sample,
+  start_wide_on_sample, wide,
 }
 
 const escape = "\x1b"
@@ -92,6 +93,22 @@ test "keys do nothing while a colleague holds a recording up" with scenarios {
 fn last_words(program: HostProcess) -> Text {
   (_, some(printed)) = program.terminal_output().cut_text("\x1b[?1049l") else return ""
   printed
+}
+
+test "an outcome is printed at Ctrl-C while it's on the screen, and never at q" with scenarios {
+  scenarios.run(main.main, autostart: false, () => {
+    outcome = "Recorded C-115: The Patient Gardener for Alder Falls Courier."
+    program = start_wide_on_sample()
+    expect press(program, "{sell_gardener}\r", wide).contains(outcome)
+
+    (keys, exit_code, printed) = each(
+      ("{ctrl_c}", 130, "Your last entry was C-115. {outcome}\r\n"),
+      ("\x1b[B{ctrl_c}", 130, ""),
+      ("q", 0, ""),
+    )
+    program.type_text(keys)
+    expect program.wait_for_exit(1s) == exit_code and last_words(program) == printed
+  })
 }
 
 test "Ctrl-C doesn't wait for the colleague, and says that nothing was recorded" with scenarios {

@@ -5,8 +5,8 @@ import server/scenarios { HostProcess }
 import ./main
 import ./samples
 import ./scenes {
-  add_row, added, contracts, copy_sample, expect_turns_taken, press, run_with, start,
-  start_on_sample,
+  add_row, added, change, contracts, copy_sample, expect_turns_taken, press, run_with, start,
+  start_on_sample, start_wide_on_sample, wide,
 }
 
 const escape = "\x1b"
@@ -112,6 +112,23 @@ test "a promise for Sundays alone is shown and renewed as one row" with scenario
   })
 }
 
+test "a sale and a renewal on like terms are each shown in their own words" with scenarios {
+  scenarios.run(main.main, autostart: false, () => {
+    program = start_wide_on_sample()
+    sale = press(program, "/tide\r\reex10\rl2028-01-30\r/patient\rw", wide)
+    expect sale.contains("Record this sale") and not sale.contains("editions only")
+    expect sale.contains("│ Runs      2027-02-01 to 2028-01-30 (364 days)  │")
+    expect sale.contains("│ Promise   exclusive, with a limit of 10%       │")
+    _ = press(program, "C-115\r", wide)
+    expect added()
+      == "C-115,The Patient Gardener,Tidewater Times,sunday,2027-02-01,2028-01-30,sunday,10\n"
+
+    renewal = press(program, "/second\rc", wide)
+    expect renewal.contains("Record this renewal") and renewal.contains("for Sunday editions only")
+    expect renewal.contains("2027-04-15 to 2028-04-12 (52 weeks)")
+  })
+}
+
 test "c says why there's nothing to renew" with scenarios {
   scenarios.run(main.main, autostart: false, () => {
     row = "{gardener},both,2026-07-01,9999-01-02,none,\n"
@@ -160,6 +177,17 @@ test "Escape cancels a renewal, and a refused reference can be corrected" with s
 
     expect press(program, "{clear}C-115\r").contains("Recorded C-115 through 2029-12-30")
     expect added() == "C-115,{dewey_terms}"
+  })
+}
+
+test "a renewal whose reference was taken is shown again just as it was confirmed" with scenarios {
+  scenarios.run(main.main, autostart: false, () => {
+    program = start_on_sample()
+    _ = press(program, "{to_dewey}c{clear}C-101")
+    change("features.csv", "Dewey & Decimal", "DEWEY & DECIMAL")
+    asked = press(program, "\r")
+    expect asked.contains("already has the reference C-101.")
+    expect asked.contains("Feature   Dewey & Decimal") and asked.contains("C-101 ")
   })
 }
 

@@ -19,6 +19,15 @@ pub fn start() -> HostProcess {
   program
 }
 
+pub const wide: (Columns, Rows) = (100, 24)
+
+// Pass `wide` to each `press` that follows.
+pub fn start_wide_on_sample() -> HostProcess {
+  program = start_on_sample()
+  program.resize(wide.0, wide.1)
+  program
+}
+
 // Types the keys, and returns the screen that follows.
 pub fn press(program: HostProcess, keys: Str, size: (Columns, Rows) = (80, 24)) -> Text {
   program.type_text(keys)
@@ -38,6 +47,11 @@ pub type Rows = Int where 1 <= it <= 40
 // Saves one of the sample's files with a row added.
 pub fn add_row(name: Str, row: [u8]) {
   scenarios.write_file("records/{name}", concat([samples.text(name), row]))
+}
+
+// Saves one of the sample's files with some of its text replaced.
+pub fn change(name: Str, before: Str, after: Str) {
+  scenarios.write_file("records/{name}", samples.text(name).replace(before, after))
 }
 
 pub fn contracts() -> Text {

@@ -7,8 +7,8 @@ import server/scenarios { HostProcess }
 import ./main
 import ./samples
 import ./scenes {
-  add_row, added, confirm_and_wait, contracts, copy_sample, expect_turns_taken, press, run_with,
-  start, start_on_sample,
+  add_row, added, change, confirm_and_wait, contracts, copy_sample, expect_turns_taken, press,
+  run_with, start, start_on_sample, start_wide_on_sample, wide,
 }
 
 const escape = "\x1b"
@@ -83,6 +83,19 @@ test "a sale is judged again on the files as they are" with scenarios {
   })
 }
 
+test "one more shared copy at Enter refuses a sale, and its open page says why" with scenarios {
+  scenarios.run(main.main, autostart: false, () => {
+    program = start_wide_on_sample()
+    expect press(program, "/bugle\r\r/barnacle\r\r", wide).contains("could promise is 70%.")
+    _ = press(program, "x70\rwC-115", wide)
+    change("circulation.csv", "Star,Birch,6000", "Star,Birch,6001")
+    page = press(program, "\r", wide)
+    expect page.contains("Not recorded: Barnacle Bay is no longer available for this sale.")
+    expect page.contains("contract C-101") and page.contains("could promise is 70.01%.")
+    expect contracts() == samples.text("contracts.csv")
+  })
+}
+
 test "nothing is written for a sale that the files no longer allow" with scenarios {
   scenarios.run(main.main, autostart: false, () => {
     program = start_on_sample()
@@ -91,7 +104,7 @@ test "nothing is written for a sale that the files no longer allow" with scenari
       ("features.csv", "The Patient", "A Patient", "no longer have The Patient Gardener"),
       ("circulation.csv", "Courier,", "Post,", "Not reloaded"),
     )
-    scenarios.write_file("records/{name}", samples.text(name).replace(before, after))
+    change(name, before, after)
     screen = press(program, "\r")
     expect screen.contains("Not recorded") and screen.contains(message)
     expect contracts() == samples.text("contracts.csv")
@@ -156,6 +169,21 @@ test "a reference that a colleague has just used can be corrected, even to the c
     expect press(program, "\r/hood\rwC-11\r").contains("Granite Ledger already has the reference")
     expect press(program, "0\r").contains("Recorded C-110")
     expect added() == "{signed}C-110,Under the Hood,Alder Falls Courier,both,2027-02-01,,none,\n"
+  })
+}
+
+test "a sale whose reference was taken is shown again as the files now spell it" with scenarios {
+  scenarios.run(main.main, autostart: false, () => {
+    program = start_wide_on_sample()
+    _ = press(program, "\r/patient\rwC-101", wide)
+    change("features.csv", "The Patient Gardener", "THE PATIENT GARDENER")
+    asked = press(program, "\r", wide)
+    expect asked.contains("Not recorded: Harbor City Star already has the reference C-101.")
+    expect asked.contains("Feature   THE PATIENT GARDENER") and asked.contains("C-101 ")
+    expect press(program, "\x7f\x7f15\r", wide).contains("Recorded C-115: THE PATIENT GARDENER")
+    expect contracts()
+      == samples.text("contracts.csv")
+        + "C-115,THE PATIENT GARDENER,Alder Falls Courier,both,2027-02-01,,none,\n"
   })
 }
 

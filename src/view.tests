@@ -109,6 +109,14 @@ test "that reason is whole in a catalog that's long enough for a scroll bar" {
     .contains("Strip 10 comic Already bought. Free from 2027-03-01\n")
 }
 
+test "a customer's own contract is marked if it's upcoming, or for just one of the editions" {
+  (customer, row) = each(
+    ("bugle", "Blocked Night Shift comic Already bought, upcoming\n"),
+    ("tide", "Blocked Dollars and Sense column Already bought (weekday)\n"),
+  )
+  expect screen_after("/{customer}\r\r").contains(row)
+}
+
 test "a, s and b jump to their groups" {
   expect selection_after("\rb").contains("Barnacle Bay")
   expect selection_after("\rbs").contains("Gravel Road")
@@ -251,6 +259,15 @@ test "the first screen can be read in a narrow window" {
   expect screen.contains("All counties 120,000 160,000")
     and screen.contains("Tidewater 4,000 5,000")
   expect samples.syndicate().papers.all(paper => screen.contains(paper.name))
+}
+
+test "the counties are beside the papers at 72 columns, and below them at 71" {
+  app = app_with(samples.syndicate())
+  top = screen_at(72, "", app).lines()[0]
+  expect top.contains("Pick a customer") and top.contains("Copies sold")
+
+  (above, below) = screen_at(71, "", app).cut_text("Copies sold")
+  expect below is not none and app.syndicate.papers.count(paper => above.contains(paper.name)) == 6
 }
 
 type Wide = Int where 50 <= it <= 130
@@ -746,6 +763,16 @@ test "a promise blocks a feature that a rival carries, though the rival has no p
     Breaks your promise to the customer (your limit 20%):
     it shares 29,300 of the customer's 29,300 Sunday copies: 100%.
     """)
+}
+
+test "a reason that blames the promise also counts the contracts, or names the edition" {
+  screen = screen_after("\rx5\r")
+  for row in [
+    "Blocked Ask Aunt Odile column Only your promise: Harbor City Star and 1 more\n",
+    "Blocked Dollars and Sense column Only your promise: Tidewater Times (weekday)\n",
+  ] {
+    expect screen.contains(row)
+  }
 }
 
 test "a hundredth of a percent decides a promise" {
