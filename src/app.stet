@@ -23,14 +23,15 @@ pub type Visit {
   // An open page explains the selected feature, for the sale as it now stands.
   claim if @opened is some(lines) {
     @row < @catalog.listings.size
-      and lines.value == explanation.explain(@catalog.listings[@row], @catalog.sale)
+      and lines.value
+        == explanation.explain(@catalog.listings[@row], @catalog.sale, @catalog.sharing)
   }
 
 pub fn Visit.selected(self) -> read Listing? { @catalog.listings.get(@row) }
 
 fn Visit.open(edit self) {
   listing = @selected() else return
-  @opened = Frozen.of(explanation.explain(listing, @catalog.sale))
+  @opened = Frozen.of(explanation.explain(listing, @catalog.sale, @catalog.sharing))
 }
 
 fn Visit.select(edit self, row: Size) {

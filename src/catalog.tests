@@ -1,10 +1,10 @@
 import ./contracts { Promise }
 import ./papers { Editions }
 import ./periods { Period, end_of_calendar }
-import ./samples { paper, sale_to_bugle, star_exclusive }
+import ./samples { paper, sale_to_bugle, star_exclusive, strip }
 
 fn judged(signed: [Contract], sale: Sale) -> Listing {
-  judge(Frozen.of(Feature { name: "Strip", kind: :comic, contracts: signed }), sale)
+  Catalog.new([strip(signed)], sale).listings[0]
 }
 
 fn standing(signed: [Contract], term: periods.Term = :endless) -> (Status, Day?) {
@@ -37,9 +37,7 @@ test "a feature isn't soon free if the next contract leaves too short a gap" {
 
 test "the catalog is grouped, and what comes free first is listed first" {
   features = [("A", 500), ("B", 40), ("C", -1), ("D", 5), ("E", 200), ("F", -2)].map(
-    ((name, last)) => {
-      Frozen.of(Feature { name, kind: :comic, contracts: [star_exclusive(-9, last)] })
-    }
+    ((name, last)) => strip([star_exclusive(-9, last)], name)
   )
   names = Catalog.new(features, sale_to_bugle()).listings.map(listing => listing.feature.name)
   expect names == ["C", "F", "D", "B", "A", "E"]
@@ -157,12 +155,13 @@ test "the lowest limit counts one copy in ten million, and no carrier outside th
   customer = paper("Bugle", [("Lake", 10_000_000, 1)])
   signed = [(1_250_001, 9), (9_000_000, 10)].map(((copies, first)) => Contract {
     ..star_exclusive(first, 99),
-    holder: paper("Star", [("Lake", copies, 0)]),
+    holder: paper("Star {first}", [("Lake", copies, 0)]),
     promise: none,
   })
 
-  feature = Frozen.of(Feature { name: "Strip", kind: :comic, contracts: signed })
+  feature = strip(signed)
+  sharing = Sharing.new([feature], customer)
   (days, lowest) = each((9, 0), (10, 1_251), (11, 9_000))
-  expect lowest_limit(feature, Sale { ..sale_to_bugle(), customer, term: :days(days) })
+  expect lowest_limit(feature, Sale { ..sale_to_bugle(), customer, term: :days(days) }, sharing)
     == overlap.Hundredths.units(lowest)
 }

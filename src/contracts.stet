@@ -96,15 +96,9 @@ pub spec fn Sale.clashes_with(self, contract: Contract) -> Bool {
     })
 }
 
-// Returns why the contract rules out the sale in this edition, whatever their dates. Here and
-// below, `known` saves adding up the copies that the two papers share.
-pub fn Sale.conflict(
-  self,
-  contract: Contract,
-  edition: Edition,
-  known: Shared? = none,
-) -> Conflict? {
-  proved require overlap.is_right(known, contract.holder, @customer)
+// Returns why the contract rules out the sale in this edition, whatever their dates.
+pub fn Sale.conflict(self, contract: Contract, shared: Shared, edition: Edition) -> Conflict? {
+  proved require shared.is_between(contract.holder, @customer)
   claim (result is not none) == (@editions.has(edition) and contract.forbids(@customer, edition))
   claim if result is some(conflict) {
     match conflict {
@@ -119,19 +113,16 @@ pub fn Sale.conflict(
   }
 
   promise = try contract.promise
-  is_rival = promise.editions.has(edition)
-    and overlap.exceeds(
-      contract.holder.circulation(edition),
-      @customer.circulation(edition),
-      promise.limit,
-      known?.copies(edition),
-    )
+  if not promise.editions.has(edition) { return none }
+
+  total = contract.holder.circulation(edition).total
+  is_rival = overlap.exceeds(shared.copies(edition), total, promise.limit)
   if is_rival { :rival(promise.limit) } else { none }
 }
 
 // Whether `buyer` carries the feature on a day and in an edition that this contract rules out.
-pub fn Contract.is_broken_by(self, buyer: Contract, known: Shared? = none) -> Bool {
-  proved require overlap.is_right(known, @holder, buyer.holder)
+pub fn Contract.is_broken_by(self, buyer: Contract, shared: Shared) -> Bool {
+  proved require shared.is_between(@holder, buyer.holder)
   claim result
     == (@period.overlaps(buyer.period) and any edition: Edition {
       buyer.editions.has(edition) and @forbids(buyer.holder, edition)
@@ -145,43 +136,34 @@ pub fn Contract.is_broken_by(self, buyer: Contract, known: Shared? = none) -> Bo
   }
 
   @period.overlaps(buyer.period)
-    and (sale.conflict(self, :weekday, known) is not none
-      or sale.conflict(self, :sunday, known) is not none)
+    and (sale.conflict(self, shared, :weekday) is not none
+      or sale.conflict(self, shared, :sunday) is not none)
 }
 
 // Returns the sale's limit if the contract would pass it in this edition, whatever their dates.
-pub fn Sale.broken_limit(
-  self,
-  contract: Contract,
-  edition: Edition,
-  known: Shared? = none,
-) -> Percent? {
-  proved require overlap.is_right(known, contract.holder, @customer)
+pub fn Sale.broken_limit(self, contract: Contract, shared: Shared, edition: Edition) -> Percent? {
+  proved require shared.is_between(contract.holder, @customer)
   claim (result is not none) == (@editions.has(edition) and contract.intrudes_on(self, edition))
   claim result is none or result == @limit
 
   limit = try @limit
-  is_broken = @meets(contract, edition)
-    and overlap.exceeds(
-      @customer.circulation(edition),
-      contract.holder.circulation(edition),
-      limit,
-      known?.copies(edition),
-    )
-  if is_broken { limit } else { none }
+  if not @meets(contract, edition) { return none }
+
+  total = @customer.circulation(edition).total
+  if overlap.exceeds(shared.copies(edition), total, limit) { limit } else { none }
 }
 
 // Returns the lowest limit that the contract wouldn't pass in this edition, whatever their dates.
-pub fn Sale.lowest_limit(self, contract: Contract, edition: Edition) -> Percent {
+pub fn Sale.lowest_limit(self, contract: Contract, shared: Shared, edition: Edition) -> Percent {
+  proved require shared.is_between(contract.holder, @customer)
   claim every limit: Percent {
     (limit < result)
       == (@editions.has(edition) and contract.intrudes_on(Sale { ..self, limit }, edition))
   }
 
-  customer = @customer.circulation(edition)
-  if not @meets(contract, edition) { return 0 }
-  shared = overlap.shared_copies(customer, contract.holder.circulation(edition))
-  if shared == 0 { 0 } else { overlap.shown_percent(shared, customer.total) }
+  copies = shared.copies(edition)
+  if copies == 0 or not @meets(contract, edition) { return 0 }
+  overlap.shown_percent(copies, @customer.circulation(edition).total)
 }
 
 // Whether the contract has another paper carry the feature in this edition, as the customer would.
@@ -191,23 +173,23 @@ fn Sale.meets(self, contract: Contract, edition: Edition) -> Bool {
     and contract.holder.name != @customer.name
 }
 
-fn Sale.is_contested(self, contract: Contract, edition: Edition, known: Shared?) -> Bool {
-  proved require overlap.is_right(known, contract.holder, @customer)
+fn Sale.is_contested(self, contract: Contract, shared: Shared, edition: Edition) -> Bool {
+  proved require shared.is_between(contract.holder, @customer)
 
-  @conflict(contract, edition, known) is not none
-    or @broken_limit(contract, edition, known) is not none
+  @conflict(contract, shared, edition) is not none
+    or @broken_limit(contract, shared, edition) is not none
 }
 
 // Returns the editions in which the two can't both run, whatever their dates.
-pub fn Sale.contested_editions(self, contract: Contract, known: Shared? = none) -> Editions? {
-  proved require overlap.is_right(known, contract.holder, @customer)
+pub fn Sale.contested_editions(self, contract: Contract, shared: Shared) -> Editions? {
+  proved require shared.is_between(contract.holder, @customer)
   claim every edition: Edition {
     (result is some(contested) and contested.has(edition))
       == (@editions.has(edition)
         and (contract.forbids(@customer, edition) or contract.intrudes_on(self, edition)))
   }
 
-  match (@is_contested(contract, :weekday, known), @is_contested(contract, :sunday, known)) {
+  match (@is_contested(contract, shared, :weekday), @is_contested(contract, shared, :sunday)) {
     (true, true) => :both
     (true, false) => :weekday
     (false, true) => :sunday
@@ -216,7 +198,10 @@ pub fn Sale.contested_editions(self, contract: Contract, known: Shared? = none) 
 }
 
 // The catalog and a recording agree on which contracts are in a sale's way.
-pub proof fn sale_is_judged_as_its_contract(sale: Sale, id: Str, signed: Contract) {
+pub proof fn sale_is_judged_as_its_contract(sale: Sale, id: Str, signed: Contract, shared: Shared) {
+  require shared.is_between(signed.holder, sale.customer)
+
   claim sale.clashes_with(signed)
-    == (signed.is_broken_by(sale.contract(id)) or sale.contract(id).is_broken_by(signed))
+    == (signed.is_broken_by(sale.contract(id), shared)
+      or sale.contract(id).is_broken_by(signed, shared))
 }

@@ -1,8 +1,8 @@
 // The page that says why a feature stands as it does: the contracts, editions and counties in the
 // way.
-import ./catalog { Listing, Status }
+import ./catalog { Listing, Sharing, Status }
 import ./contracts { Contract, Sale }
-import ./overlap { Percent }
+import ./overlap { Percent, Shared }
 import ./papers { Circulation, Copies, Edition }
 import ./periods { day_text }
 import ./wording
@@ -29,20 +29,29 @@ spec fn lists_counties(lines: [Line], holder: Circulation, customer: Circulation
     }
 }
 
-pub fn explain(listing: Listing, sale: Sale) -> List<Line> {
+pub fn explain(listing: Listing, sale: Sale, sharing: Sharing) -> List<Line> {
+  proved require sharing.covers(listing.feature.contracts, sale.customer)
+  proved require sharing.covers(listing.obstacles, sale.customer)
   claim result[0] is :verdict(status, _) and status == listing.status
   claim result.count(line => line is :heading(_)) == listing.obstacles.size
 
-  spec lowest = catalog.lowest_limit(listing.feature, sale)
+  spec lowest = catalog.lowest_limit(listing.feature, sale, sharing)
   claim if lowest is some(limit) { result[1] == :lowest_limit(limit) }
 
   // After those, the page is every contract's section, whole and in order of their starts.
   claim result[(if lowest is none { 1 } else { 2 })..]
-    == by_start(listing.obstacles).flat_map(contract => section(contract, sale))
+    == by_start(listing.obstacles).flat_map(contract => section(contract, sale, sharing))
 
   var lines: List<Line> = [:verdict(listing.status, verdict(listing, sale))]
-  if catalog.lowest_limit(listing.feature, sale) is some(limit) { lines.push(:lowest_limit(limit)) }
-  lines.append(by_start(listing.obstacles).flat_map(contract => section(contract, sale)))
+  if catalog.lowest_limit(listing.feature, sale, sharing) is some(limit) {
+    lines.push(:lowest_limit(limit))
+  }
+
+  sections = by_start(listing.obstacles).flat_map(contract => section(contract, sale, sharing))
+  prove lines.size == if lowest is none { 1 } else { 2 }
+  prove sections
+    == by_start(listing.obstacles).flat_map(contract => section(contract, sale, sharing))
+  lines.append(sections)
   lines
 }
 
@@ -63,10 +72,13 @@ fn verdict(listing: Listing, sale: Sale) -> Text {
   }
 }
 
-fn section(contract: Contract, sale: Sale) -> List<Line> {
+fn section(contract: Contract, sale: Sale, sharing: Sharing) -> List<Line> {
+  proved require sharing.covers([contract], sale.customer)
   claim result[1] == :heading(title(contract))
   claim result.count(line => line is :heading(_)) == 1
-  claim result[3..] == reason(contract, sale, :weekday) + reason(contract, sale, :sunday)
+  claim result[3..]
+    == reason(contract, sale, sharing.with_holder(contract), :weekday)
+      + reason(contract, sale, sharing.with_holder(contract), :sunday)
 
   timing = if contract.period.first > sale.start { " It starts during this sale." } else { "" }
   var lines: List<Line> = [
@@ -74,14 +86,16 @@ fn section(contract: Contract, sale: Sale) -> List<Line> {
     :heading(title(contract)),
     :sentence("Runs {wording.dates(contract.period)}.{timing}"),
   ]
-  for edition in Edition.all { lines.append(reason(contract, sale, edition)) }
+  shared = sharing.with_holder(contract)
+  for edition in Edition.all { lines.append(reason(contract, sale, shared, edition)) }
   lines
 }
 
 fn title(contract: Contract) -> Text { "{contract.holder.name}, contract {contract.id}" }
 
 // Says why the contract is in the way in this edition, or nothing if it isn't.
-fn reason(contract: Contract, sale: Sale, edition: Edition) -> List<Line> {
+fn reason(contract: Contract, sale: Sale, shared: Shared, edition: Edition) -> List<Line> {
+  proved require shared.is_between(contract.holder, sale.customer)
   spec is_forbidden = sale.editions.has(edition) and contract.forbids(sale.customer, edition)
   spec is_intruded_on = sale.editions.has(edition) and contract.intrudes_on(sale, edition)
   claim result.is_empty() == not (is_forbidden or is_intruded_on)
@@ -95,19 +109,19 @@ fn reason(contract: Contract, sale: Sale, edition: Edition) -> List<Line> {
   holder = contract.holder.circulation(edition)
   customer = sale.customer.circulation(edition)
   var lines = List<Line>()
-  match sale.conflict(contract, edition) {
+  match sale.conflict(contract, shared, edition) {
     some(:already_carried) =>
       return [:sentence("The customer has already bought it for its {edition.title} edition.")]
     some(:rival(limit)) => {
-      share = share_text(edition, holder, customer, "its")
+      share = share_text(shared, edition, holder, "its")
       lines.push(:sentence("Shares {share} (limit {wording.percent(limit)})."))
     }
     none => {}
   }
 
-  if sale.broken_limit(contract, edition) is some(limit) {
+  if sale.broken_limit(contract, shared, edition) is some(limit) {
     broken = "Breaks your promise to the customer (your limit {wording.percent(limit)}):"
-    share = share_text(edition, customer, holder, "the customer's")
+    share = share_text(shared, edition, customer, "the customer's")
     lines.push(:broken_promise("{broken}\nit shares {share}."))
   }
 
@@ -115,10 +129,10 @@ fn reason(contract: Contract, sale: Sale, edition: Edition) -> List<Line> {
 }
 
 // Gives the shared copies as a share of those of the paper that has the promise.
-fn share_text(edition: Edition, promised: Circulation, other: Circulation, whose: Str) -> Text {
-  shared = overlap.shared_copies(promised, other)
-  share = wording.percent(overlap.shown_percent(shared, promised.total))
-  "{shared.with_commas()} of {whose} {promised.total.with_commas()} {edition.title} copies: {share}"
+fn share_text(shared: Shared, edition: Edition, promised: Circulation, whose: Str) -> Text {
+  copies = shared.copies(edition)
+  share = wording.percent(overlap.shown_percent(copies, promised.total))
+  "{copies.with_commas()} of {whose} {promised.total.with_commas()} {edition.title} copies: {share}"
 }
 
 fn county_table(holder: Circulation, customer: Circulation) -> List<Line> {

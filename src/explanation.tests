@@ -1,10 +1,10 @@
-import ./catalog { Feature }
+import ./catalog { Catalog }
 import ./contracts { Promise }
-import ./samples { paper, sale_to_bugle, star_exclusive }
+import ./samples { paper, sale_to_bugle, star_exclusive, strip }
 
 fn page(signed: [Contract], sale: Sale) -> List<Line> {
-  feature = Frozen.of(Feature { name: "Strip", kind: :comic, contracts: signed })
-  explain(catalog.judge(feature, sale), sale)
+  judged = Catalog.new([strip(signed)], sale)
+  explain(judged.listings[0], sale, judged.sharing)
 }
 
 test "every contract in the way is named, earliest first" {

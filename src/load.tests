@@ -1,4 +1,4 @@
-import ./overlap
+import ./overlap { Shared }
 import ./samples
 
 const circulation_header = "paper,county,weekday,sunday\n"
@@ -285,7 +285,7 @@ test "whatever is written in the files is what's loaded" (
 test "an invisible character doesn't make a different county, and so hide an overlap" {
   pasted = each("Lake\u{200b}", "\u{feff}Lake", "La\u{ad}ke", "Lake \u{200e}")
   found = papers_in("{circulation_header}Bugle,Lake,5,0\nStar,{pasted},10,0")
-  expect overlap.shared_copies(found[1].weekday, found[0].weekday) == 5
+  expect Shared.new(found[1], found[0]).weekday == 5
 }
 
 expect circulation_mistake("{circulation_header}Star,\u{200b},1,1")
@@ -412,12 +412,12 @@ test "a quoted note changes nothing, whatever its column" {
 
 test "a control character doesn't make a different county, and so hide an overlap" {
   found = papers_in("{circulation_header}Bugle,Lake,5,0\nStar,Lake\x1f,10,0")
-  expect overlap.shared_copies(found[1].weekday, found[0].weekday) == 5
+  expect Shared.new(found[1], found[0]).weekday == 5
 }
 
 test "an autocorrected apostrophe doesn't make a different county" {
   found = papers_in("{circulation_header}Bugle,O'Brien,5,0\nStar,O’Brien,10,0")
-  expect overlap.shared_copies(found[1].weekday, found[0].weekday) == 5
+  expect Shared.new(found[1], found[0]).weekday == 5
 }
 
 test "a no-break space doesn't let a column be given twice" {
@@ -435,7 +435,7 @@ test "a county, a paper or a feature is the same one however its name is typed" 
   )
   holder = loaded.features[0].contracts[0].holder
   expect loaded.papers.size == 2 and holder.weekday.total == 11
-  expect overlap.shared_copies(holder.weekday, loaded.papers[0].weekday) == 5
+  expect Shared.new(holder, loaded.papers[0]).weekday == 5
 }
 
 test "a column is the same one however its heading is typed" {
@@ -484,7 +484,7 @@ test "counties that are plainly two, or plainly one, still load" {
     ("ALDER", "Alder", 5),
   )
   found = papers_in(two_counties(first, second))
-  expect overlap.shared_copies(found[1].weekday, found[0].weekday) == shared
+  expect Shared.new(found[1], found[0]).weekday == shared
 }
 
 // The test below types a name of three words in two ways. Each word is one of these.

@@ -1,6 +1,6 @@
 // A sale or a renewal that the salesperson has confirmed, and the row of contracts.csv that records
 // it.
-import ./catalog { Feature }
+import ./catalog { Feature, Sharing }
 import ./contracts { Contract }
 import ./load { Files, Syndicate }
 import ./names
@@ -75,11 +75,11 @@ pub fn Order.approve(self, syndicate: Syndicate) -> Approval {
     fail Refusal.old_row_changed
   }
 
-  overlaps = catalog.overlaps(syndicate.features, holder)
+  sharing = Sharing.new(syndicate.features, holder)
   for signed in rows {
-    known = overlaps.get(signed.holder.name)
-    if signed.is_broken_by(contract, known) { fail Refusal.breaks(signed) }
-    if contract.is_broken_by(signed, known) { fail Refusal.broken_by(signed) }
+    shared = sharing.with_holder(signed)
+    if signed.is_broken_by(contract, shared) { fail Refusal.breaks(signed) }
+    if contract.is_broken_by(signed, shared) { fail Refusal.broken_by(signed) }
   }
 
   if other_holder(syndicate, contract.id, holder.name) is some(other) {

@@ -18,7 +18,7 @@ pub spec fn shares_more_than(holder: Circulation, other: Circulation, limit: Per
   copies_in_common(holder, other) * 100 * 100 > limit.units * holder.by_county.values().sum()
 }
 
-pub fn shared_copies(holder: Circulation, other: Circulation) -> Copies {
+fn shared_copies(holder: Circulation, other: Circulation) -> Copies {
   claim result == copies_in_common(holder, other)
   claim result <= holder.total
 
@@ -59,25 +59,20 @@ spec fn in_pair(a: MapEntry<Text, Copies>, b: MapEntry<Text, Copies>) -> Int {
   if a.key == b.key { min(a.value, b.value) } else { 0 }
 }
 
-// Pass the shared copies as `known` if they've been added up already.
-pub fn exceeds(
-  holder: Circulation,
-  other: Circulation,
-  limit: Percent,
-  known: Copies? = none,
-) -> Bool {
-  proved require known is none or known == copies_in_common(holder, other)
-  claim result == shares_more_than(holder, other, limit)
-
-  shared = known else shared_copies(holder, other)
-  i128(shared) * units_in_whole > i128(holder.total) * limit.units
-}
-
-// The copies that two papers share.
+// The copies that two papers share. The rules are given these, and never add up counties
+// themselves.
 pub data Shared { weekday: Copies, sunday: Copies }
 
+// Whether these are the copies that the two papers share, either way round.
+pub spec fn Shared.is_between(self, one: Paper, other: Paper) -> Bool {
+  @weekday == copies_in_common(one.weekday, other.weekday)
+    and @weekday == copies_in_common(other.weekday, one.weekday)
+    and @sunday == copies_in_common(one.sunday, other.sunday)
+    and @sunday == copies_in_common(other.sunday, one.sunday)
+}
+
 pub fn Shared.new(one: Paper, other: Paper) -> Shared {
-  claim is_right(result, one, other)
+  claim result.is_between(one, other)
 
   proof sharing_is_mutual(one.weekday, other.weekday)
   proof sharing_is_mutual(one.sunday, other.sunday)  // The same goes for either edition.
@@ -91,13 +86,11 @@ pub fn Shared.copies(self, edition: Edition) -> Copies {
   if edition is :sunday { @sunday } else { @weekday }
 }
 
-// Whether `known`, if there is one, is what these papers share, either way round.
-pub spec fn is_right(known: Shared?, one: Paper, other: Paper) -> Bool {
-  shared = known else return true
-  shared.weekday == copies_in_common(one.weekday, other.weekday)
-    and shared.weekday == copies_in_common(other.weekday, one.weekday)
-    and shared.sunday == copies_in_common(one.sunday, other.sunday)
-    and shared.sunday == copies_in_common(other.sunday, one.sunday)
+// Whether `shared` is more than `limit` percent of `total`.
+pub fn exceeds(shared: Copies, total: Copies, limit: Percent) -> Bool {
+  claim result == (shared * 100 * 100 > limit.units * total)
+
+  i128(shared) * units_in_whole > i128(total) * limit.units
 }
 
 // This never decides a sale. It rounds up, so that a share that's over a limit never looks equal to

@@ -1,5 +1,6 @@
 // Small records for the tests to share.
 import system { FakeDisk }
+import ./catalog { Feature }
 import ./contracts { Contract, Promise, Sale }
 import ./load { Files, Syndicate }
 import ./orders { Order }
@@ -30,6 +31,10 @@ pub fn star_exclusive(first: Day, last: Day) -> Contract {
     period: Period { first, last },
     promise: Promise { editions: :both, limit: 20 },
   }
+}
+
+pub fn strip(signed: [Contract], name: Str = "Strip") -> Frozen<Feature> {
+  Frozen.of(Feature { name, kind: :comic, contracts: signed })
 }
 
 pub const files = embed "../sample/"

@@ -706,7 +706,7 @@ test "with any customer and typed last day, a page says what trying every start 
     var sentence = "No start lets the sale run to {date(last)}."
     for start in reverse -40..=last {
       sale = contracts.Sale { ..catalog_now.sale, start: 20_850 + start }
-      if catalog.judge(listing.feature, sale).status is :available {
+      if catalog.judge(listing.feature, sale, catalog_now.sharing).status is :available {
         sentence = "This sale could start on {date(start)}."
       }
     }

@@ -86,7 +86,7 @@ pub fn summary(listing: Listing, sale: Sale) -> Text {
   if listing.obstacles.size > 1 { return "{who} and {listing.obstacles.size - 1} more" }
 
   var words = who
-  if sale.contested_editions(first) is some(editions) and editions != sale.editions {
+  if listing.contested is some(editions) and editions != sale.editions {
     words.add(" ({editions.title})")
   }
 
