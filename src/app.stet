@@ -39,22 +39,14 @@ fn Visit.select(edit self, row: Size) {
   @row = row
 }
 
-pub table Question | title: Str              | hint: Str {
-  first_day        | "First day of the sale" | "YYYY-MM-DD"
-  last_day         | "Last day of the sale"  | "YYYY-MM-DD, or nothing for no end"
-  limit            | "Limit to promise"      | "A percentage, or nothing for no promise"
-  reference        | "Record this sale"      | "The contract's reference"
-  name_part        | "Find"                  | "Part of a name"
-}
+pub type Question = first_day | last_day | limit | name_part | reference(Order)
 
-// A question that's waiting for a typed answer. A reference is for `renewal` if there is one, and
-// otherwise for the sale on the screen.
-pub data Prompt { question: Question, typed: Text = "", renewal: Order? = none }
+// A question that's waiting for a typed answer.
+pub data Prompt { question: Question, typed: Text = "" }
 
 // Asks for the order's reference, with the one that it has already typed.
-pub fn Prompt.for_order(order: Order) -> Prompt {
-  renewal: Order? = if order.is_renewal { order } else { none }
-  Prompt { question: :reference, typed: order.contract.id, renewal }
+fn Prompt.for_order(order: Order) -> Prompt {
+  Prompt { question: :reference(order), typed: order.contract.id }
 }
 
 // What became of the recording that had this reference.
@@ -237,10 +229,17 @@ pub fn App.move_start(edit self, days: Int) {
 
 pub fn App.ask(edit self, question: Question) { @prompt = Prompt { question } }
 
-pub fn App.ask_for_reference(edit self) {
+// The prompt for selling the selected feature on the terms that are on the screen.
+fn App.sale_prompt(self, reference: Str) -> Prompt? {
+  visit = try @visit
+  listing = try visit.selected()
+  Prompt.for_order(Order.for_sale(listing.feature.name, visit.catalog.sale, reference))
+}
+
+pub fn App.offer_sale(edit self) {
   listing = @visit?.selected() else return
   if listing.status is :available {
-    @ask(:reference)
+    @prompt = @sale_prompt("")
   } else {
     @notice = "{listing.feature.name} isn't available for this sale."
   }
@@ -256,14 +255,23 @@ pub fn App.offer_renewal(edit self) {
     return
   }
 
-  @prompt = Prompt.for_order(Order { feature: feature.name, contract, is_renewal: true })
+  @prompt = Prompt.for_order(Order { kind: :renewal, feature: feature.name, contract })
+}
+
+// Asks for another reference for an order whose own was taken. A sale is the one on the screen, so
+// its names are spelled as in the files that were just read. A renewal stays as it was confirmed.
+pub fn App.offer_again(edit self, order: Order) {
+  @prompt = match order.kind {
+    :sale(_) => @sale_prompt(order.contract.id)
+    :renewal => Prompt.for_order(order)
+  }
 }
 
 // An answer that's refused stays in the prompt, to be corrected.
 pub fn App.submit(edit self) {
   claim @term == old @term or (old self).prompt?.question == :last_day
   claim @limit == old @limit or (old self).prompt?.question == :limit
-  claim if (old self).prompt?.question == :reference {
+  claim if (old self).prompt?.question is some(:reference(_)) {
     identical(@visit, old @visit) and @keeps_sale_of(old self)
   }
 
@@ -275,7 +283,7 @@ pub fn App.submit(edit self) {
     :last_day =>
       @set_end(if answer.is_empty() { periods.end_of_calendar } else { typed_day(answer) })
     :limit => @set_limit(typed_limit(answer))
-    :reference => @confirm(names.tidy(answer))
+    :reference(order) => @confirm(order, names.tidy(answer))
   } catch refusal {
     @notice = refusal.message
     return
@@ -312,17 +320,10 @@ fn App.set_limit(edit self, limit: Percent?) {
   @limit = limit
 }
 
-fn App.confirm(edit self, reference: Str) {
+fn App.confirm(edit self, order: Order, reference: Str) {
   if reference.is_empty() { fail Refusal { message: "The reference can't be blank." } }
   @receipt = none
-  if @prompt?.renewal is some(renewal) {
-    @order = Order { ..renewal, contract: Contract { ..renewal.contract, id: reference } }
-    return
-  }
-
-  visit = @visit else return
-  listing = visit.selected() else return
-  @order = Order { feature: listing.feature.name, contract: visit.catalog.sale.contract(reference) }
+  @order = Order { ..order, contract: Contract { ..order.contract, id: reference } }
 }
 
 pub fn App.finish_recording(edit self, message: Str) {

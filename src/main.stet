@@ -11,7 +11,7 @@ import terminal
 import time
 import zone
 import extra/term_ui as ui
-import ./app { App, Prompt }
+import ./app { App }
 import ./background { KeyFilter, Slot, Tray }
 import ./load
 import ./orders { Order }
@@ -55,7 +55,7 @@ fn record(edit app: App, folder: Path, order: Order) {
 
   app.reload(report.syndicate)
   app.finish_recording(wording.outcome(order, report.outcome))
-  if report.outcome is :refused(:reference_taken(_)) { app.prompt = Prompt.for_order(order) }
+  if report.outcome is :refused(:reference_taken(_)) { app.offer_again(order) }
 }
 
 fn show(edit app: App, folder: Path) {

@@ -1,16 +1,30 @@
 // A sale or a renewal that the salesperson has confirmed, and the row of contracts.csv that records
 // it.
 import ./catalog { Feature, Sharing }
-import ./contracts { Contract }
+import ./contracts { Contract, Sale }
 import ./load { Files, Syndicate }
 import ./names
 import ./papers { Edition }
-import ./periods { day_text }
+import ./periods { Term, day_text }
 import ./renewals
 import ./sheet
 
+// A sale keeps its term, since its dates don't say whether it was given in weeks or by a last day.
+pub type Kind = sale(Term) | renewal
+
 // The feature and the holder are looked up again by name, since the files may have changed.
-pub data Order { feature: Text, contract: Contract, is_renewal: Bool = false }
+pub data Order { kind: Kind, feature: Text, contract: Contract }
+
+pub fn Order.for_sale(feature: Str, sale: Sale, reference: Str) -> Order {
+  Order { kind: :sale(sale.term), feature, contract: sale.contract(reference) }
+}
+
+pub fn Order.term(self) -> Term {
+  match @kind {
+    :sale(term) => term
+    :renewal => :days(renewals.length)
+  }
+}
 
 pub type Refusal =
   | no_feature
@@ -49,7 +63,7 @@ pub fn Order.approve(self, syndicate: Syndicate) -> Approval {
   }
 
   // A renewal follows a row in these records, with no day between them and on the same terms.
-  claim if succeeds and @is_renewal {
+  claim if succeeds and @kind is :renewal {
     any row in syndicate.features[result.place].contracts {
       row.holder.name == result.contract.holder.name
         and row.editions == result.contract.editions
@@ -71,7 +85,7 @@ pub fn Order.approve(self, syndicate: Syndicate) -> Approval {
 
   contract = Contract { ..@contract, holder }
   rows = syndicate.features[place].contracts
-  if @is_renewal and not rows.any(row => renewals.continues(contract, row)) {
+  if @kind is :renewal and not rows.any(row => renewals.continues(contract, row)) {
     fail Refusal.old_row_changed
   }
 

@@ -87,7 +87,7 @@ fn renew_over(row: Str) -> Approval {
   feature = files.records().features[3]
   contract = renewals.renew(feature.contracts, sale_to_courier())
   files.contracts = files.contracts.replace(dewey, row)
-  approve_in(files, Order { feature: feature.name, contract, is_renewal: true })
+  approve_in(files, Order { kind: :renewal, feature: feature.name, contract })
 }
 
 test "a renewal is refused once the files have no row that it continues" {

@@ -79,7 +79,7 @@ pub fn sale_to_courier() -> Sale {
 }
 
 pub fn order_of(feature: Str, reference: Str = "C-115", sale: Sale = sale_to_courier()) -> Order {
-  Order { feature, contract: sale.contract(reference) }
+  Order.for_sale(feature, sale, reference)
 }
 
 pub fn disk_with_records() -> FakeDisk {

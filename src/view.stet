@@ -1,6 +1,6 @@
 // Chooses the screen, and handles the keys that work on all of them.
 import extra/term_ui as ui
-import ./app { App, Prompt }
+import ./app { App, Question }
 import ./orders { Order }
 import ./screens/customers
 import ./screens/feature
@@ -37,7 +37,7 @@ pub fn show(edit app: App) {
     customers.show(edit app)
   }
 
-  if app.visit is not none and ui.is_pressed(:char('w'), help: "record") { app.ask_for_reference() }
+  if app.visit is not none and ui.is_pressed(:char('w'), help: "record") { app.offer_sale() }
   if app.visit is not none and ui.is_pressed(:char('c'), help: "renew") { app.offer_renewal() }
   if app.visit?.opened is none {
     if ui.is_pressed(:char('/'), help: "find") { app.ask(:name_part) }
@@ -53,7 +53,7 @@ pub fn show(edit app: App) {
   if app.order is some(order) {
     say_recording(order)
   } else if app.prompt is some(prompt) {
-    ask(edit app, prompt)
+    ask(edit app, prompt.question)
   } else {
     ui.key_help()
     return
@@ -72,18 +72,26 @@ fn warn_of_old_records(mistake: Str) {
   })
 }
 
-fn ask(edit app: App, asked: Prompt) {
-  question = asked.question
-  title = if asked.renewal is none { question.title } else { "Record this renewal" }
+table title_and_hint(question: Question) -> (Str, Str) {
+  :first_day        => ("First day of the sale", "YYYY-MM-DD")
+  :last_day         => ("Last day of the sale", "YYYY-MM-DD, or nothing for no end")
+  :limit            => ("Limit to promise", "A percentage, or nothing for no promise")
+  :name_part        => ("Find", "Part of a name")
+  :reference(order) => (order_title(order.kind), "The contract's reference")
+}
+
+table order_title(kind: orders.Kind) -> Str {
+  :sale(_) => "Record this sale"
+  :renewal => "Record this renewal"
+}
+
+fn ask(edit app: App, question: Question) {
+  (title, hint) = title_and_hint(question)
   ui.dialog("prompt", title, gap: 1, () => {
-    if asked.renewal is some(order) {
-      terms.show_renewal(order)
-    } else if question is :reference and app.visit is some(visit) {
-      terms.show_in_full(visit)
-    }
+    if question is :reference(order) { terms.show_order(order) }
 
     edit prompt = app.prompt else return
-    if ui.text_input("answer", edit prompt.typed, placeholder: question.hint) { app.submit() }
+    if ui.text_input("answer", edit prompt.typed, placeholder: hint) { app.submit() }
     if ui.is_pressed(:escape, help: "cancel") { app.prompt = none }
     ui.key_help()
   })

@@ -4,7 +4,7 @@ import ./contracts { Contract, Sale }
 import ./names
 import ./orders { Order, Refusal }
 import ./overlap { Percent }
-import ./periods { Period, day_text }
+import ./periods { Period, Term, day_text }
 import ./recording { Outcome }
 import ./renewals { NothingToRenew }
 
@@ -15,35 +15,35 @@ pub fn dates(period: Period) -> Text {
   "{day_text(period.first)} to {day_text(period.last)}"
 }
 
-pub fn sale_dates(sale: Sale) -> Text {
-  length = match sale.term {
-    :endless => return dates(sale.period())
-    :days(count) => if count % 7 == 0 {
-      (count / 7).with_noun("week")
-    } else {
-      count.with_noun("day")
-    }
-    :until(last) => (last - sale.start + 1).with_noun("day")
+fn dates_and_length(period: Period, term: Term) -> Text {
+  length = match term {
+    :endless => return dates(period)
+    :days(count) if count % 7 == 0 => (count / 7).with_noun("week")
+    :days(count) => count.with_noun("day")
+    :until(last) => (last - period.first + 1).with_noun("day")
   }
 
-  "{dates(sale.period())} ({length})"
-}
-
-pub fn promise(sale: Sale) -> Text {
-  limit = sale.limit else return "none"
-  exclusive(limit)
+  "{dates(period)} ({length})"
 }
 
 fn exclusive(limit: Percent) -> Text { "exclusive, with a limit of {percent(limit)}" }
 
-pub fn renewal_dates(renewal: Contract) -> Text {
-  "{dates(renewal.period)} ({renewals.length / 7} weeks)"
+pub fn sale_dates(sale: Sale) -> Text { dates_and_length(sale.period(), sale.term) }
+
+pub fn sale_promise(sale: Sale) -> Text {
+  limit = sale.limit else return "none"
+  exclusive(limit)
 }
 
-pub fn renewal_promise(renewal: Contract) -> Text {
-  promised = renewal.promise else return "none"
-  only = if promised.editions is :both { "" } else { " only" }
-  "{exclusive(promised.limit)},\nfor {promised.editions.title} editions{only}"
+pub fn order_dates(order: Order) -> Text { dates_and_length(order.contract.period, order.term()) }
+
+pub fn order_promise(order: Order) -> Text {
+  promise = order.contract.promise else return "none"
+
+  // A sale's promise always covers just the sale's editions, while a renewal's may not.
+  if order.kind is :sale(_) { return exclusive(promise.limit) }
+  only = if promise.editions is :both { "" } else { " only" }
+  "{exclusive(promise.limit)},\nfor {promise.editions.title} editions{only}"
 }
 
 pub fn nothing_to_renew(feature: Str, sale: Sale, reason: NothingToRenew) -> Text {
@@ -99,10 +99,13 @@ pub const not_loaded = "Not recorded, since the files don't load."
 
 pub fn outcome(order: Order, what: Outcome) -> Text {
   var sold = copy order.contract.id
-  if order.is_renewal { sold.add(" through {day_text(order.contract.period.last)}") }
+  if order.kind is :renewal { sold.add(" through {day_text(order.contract.period.last)}") }
   match what {
     :recorded => "Recorded {sold}: {order.feature} for {order.contract.holder.name}."
-    :refused(reason) => "Not recorded: {refusal(order, reason)}."
+    :refused(reason) => match order.kind {
+      :sale(_) => "Not recorded: {sale_refusal(order, reason)}."
+      :renewal => "Not recorded: {renewal_refusal(order, reason)}."
+    }
     :not_written(error) if error.reason is :canceled => stopped
     :not_written(error) => "Not recorded, since the row can't be written: {error.unquoted()}."
     :not_synced(error) => "Recorded {sold}, but the disk may not keep it: {error.unquoted()}."
@@ -110,23 +113,34 @@ pub fn outcome(order: Order, what: Outcome) -> Text {
   }
 }
 
-fn refusal(order: Order, reason: Refusal) -> Text {
-  customer = order.contract.holder.name
+fn sale_refusal(order: Order, reason: Refusal) -> Text {
   match reason {
-    :no_feature => "the files no longer have {order.feature}"
-    :no_copies if order.is_renewal =>
-      "the files don't have that customer's copies in every edition of the renewal"
+    :no_feature => feature_gone(order)
     :no_copies => "the files no longer have that customer's copies for this sale"
-    :old_row_changed => "the row that was being renewed has been changed or removed"
-    :breaks(signed) if order.is_renewal and names.are_same(signed.holder.name, customer) =>
-      "the customer has already bought it, under {cite(signed)}"
-    :breaks(signed) if order.is_renewal =>
-      "the renewal would break {signed.holder.name}'s {cite(signed)}"
-    :broken_by(signed) if order.is_renewal =>
-      "the renewal's promise would be broken by {signed.holder.name}'s {cite(signed)}"
+    :old_row_changed => panic("only a renewal has an old row")
     :breaks(_) | :broken_by(_) => "{order.feature} is no longer available for this sale"
-    :reference_taken(holder) => "{holder} already has the reference {order.contract.id}"
+    :reference_taken(holder) => reference_taken(order, holder)
   }
+}
+
+fn renewal_refusal(order: Order, reason: Refusal) -> Text {
+  match reason {
+    :no_feature => feature_gone(order)
+    :no_copies => "the files don't have that customer's copies in every edition of the renewal"
+    :old_row_changed => "the row that was being renewed has been changed or removed"
+    :breaks(signed) if names.are_same(signed.holder.name, order.contract.holder.name) =>
+      "the customer has already bought it, under {cite(signed)}"
+    :breaks(signed) => "the renewal would break {signed.holder.name}'s {cite(signed)}"
+    :broken_by(signed) =>
+      "the renewal's promise would be broken by {signed.holder.name}'s {cite(signed)}"
+    :reference_taken(holder) => reference_taken(order, holder)
+  }
+}
+
+fn feature_gone(order: Order) -> Text { "the files no longer have {order.feature}" }
+
+fn reference_taken(order: Order, holder: Str) -> Text {
+  "{holder} already has the reference {order.contract.id}"
 }
 
 fn cite(contract: Contract) -> Text { "contract {contract.id} ({dates(contract.period)})" }

@@ -1,6 +1,6 @@
 // The panel that says which sale is being judged, and the keys that change it.
 import extra/term_ui as ui
-import ../app { App, Visit }
+import ../app { App }
 import ../orders { Order }
 import ../wording
 import ./styles
@@ -11,7 +11,7 @@ pub fn show(edit app: App) {
   ui.panel("Selling to {sale.customer.name}", padding: (1, 0), () => {
     line("Editions  {sale.editions.title}", "e editions  t term  [ ] week")
     line("Runs      {wording.sale_dates(sale)}", "f first  l last day")
-    line("Promise   {wording.promise(sale)}", "x promise")
+    line("Promise   {wording.sale_promise(sale)}", "x promise")
   })
 
   if ui.is_pressed(:char('e')) { app.next_editions() }
@@ -24,25 +24,13 @@ pub fn show(edit app: App) {
 }
 
 // All that a recording would put in the row, but for the reference.
-pub fn show_in_full(visit: Visit) {
-  listing = visit.selected() else return
-  sale = visit.catalog.sale
-  ui.column(() => {
-    entry("Feature", listing.feature.name)
-    entry("Customer", sale.customer.name)
-    entry("Editions", sale.editions.title)
-    entry("Runs", wording.sale_dates(sale))
-    entry("Promise", wording.promise(sale))
-  })
-}
-
-pub fn show_renewal(order: Order) {
+pub fn show_order(order: Order) {
   ui.column(() => {
     entry("Feature", order.feature)
     entry("Customer", order.contract.holder.name)
     entry("Editions", order.contract.editions.title)
-    entry("Runs", wording.renewal_dates(order.contract))
-    entry("Promise", wording.renewal_promise(order.contract))
+    entry("Runs", wording.order_dates(order))
+    entry("Promise", wording.order_promise(order))
   })
 }
 
