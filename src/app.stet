@@ -49,6 +49,9 @@ fn Prompt.for_order(order: Order) -> Prompt {
   Prompt { question: :reference(order), typed: order.contract.id }
 }
 
+// How far the latest recording has got. background.stet follows one from start to end.
+pub type Recording = idle | under_way(Order) | finished(Receipt)
+
 // What became of the recording that had this reference.
 pub data Receipt { reference: Text, message: Text }
 
@@ -66,9 +69,7 @@ pub type App {
   pub paper_row: Size = 0,
   pub readonly visit: Visit? = none,
   pub prompt: Prompt? = none,
-  // A sale or a renewal that has been confirmed, until `finish_recording` gives it a receipt.
-  pub readonly order: Order? = none,
-  pub receipt: Receipt? = none,
+  pub readonly recording: Recording = :idle,
   pub last_search: Text = "",
   pub notice: Text = "",
 }
@@ -322,14 +323,19 @@ fn App.set_limit(edit self, limit: Percent?) {
 
 fn App.confirm(edit self, order: Order, reference: Str) {
   if reference.is_empty() { fail Refusal { message: "The reference can't be blank." } }
-  @receipt = none
-  @order = Order { ..order, contract: Contract { ..order.contract, id: reference } }
+  @recording = :under_way(Order { ..order, contract: Contract { ..order.contract, id: reference } })
 }
 
 pub fn App.finish_recording(edit self, message: Str) {
-  order = @order.take() else return
-  @receipt = Receipt { reference: order.contract.id, message }
+  :under_way(order) = @recording else return
+  @recording = :finished(Receipt { reference: order.contract.id, message })
+
+  // A recording reloads the records, and the notice of that would distract from the outcome.
   @notice.clear()
+}
+
+pub fn App.dismiss_receipt(edit self) {
+  if @recording is :finished(_) { @recording = :idle }
 }
 
 fn App.find(edit self, wanted: Str) {

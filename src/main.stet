@@ -1,6 +1,7 @@
 // forsale FOLDER
 //
-// Loads a syndicate's records, and shows them on the terminal until the user quits.
+// Loads a syndicate's records, and shows them on the terminal until the user quits. The sales and
+// renewals that the user confirms are recorded in contracts.csv, by background.stet.
 import cli
 import file_changes
 import io
@@ -12,12 +13,9 @@ import time
 import zone
 import extra/term_ui as ui
 import ./app { App }
-import ./background { KeyFilter, Slot, Tray }
+import ./background
 import ./load
-import ./orders { Order }
-import ./recording
 import ./view
-import ./wording
 
 // Shows which comics and columns a newspaper can still buy.
 data Options {
@@ -37,62 +35,10 @@ claim before file_changes.Snapshot.replace_if_unchanged(seen, _, saved) {
 // How long the program has to finish after a signal such as SIGTERM.
 const time_to_stop = 5s
 
-fn reload(edit app: App, folder: Path) {
-  claim (app.reload_mistake is none) == (load.read_folder returned _)
-
-  app.reload(load.read_folder(folder)) catch e { app.fail_reload("{e}") }
-}
-
-fn record(edit app: App, folder: Path, order: Order) {
-  claim (app.reload_mistake is none) == (recording.record returned _)
-  claim app.keeps_sale_of(old app)
-
-  report = recording.record(folder, order) catch e {
-    app.fail_reload("{e}")
-    app.finish_recording(if tasks.is_canceled() { wording.stopped } else { wording.not_loaded })
-    return
-  }
-
-  app.reload(report.syndicate)
-  app.finish_recording(wording.outcome(order, report.outcome))
-  if report.outcome is :refused(:reference_taken(_)) { app.offer_again(order) }
-}
-
-fn show(edit app: App, folder: Path) {
-  if Tray.take_finished() is some(finished) { app = finished }
-  view.show(edit app)
-  if app.order is none {
-    if ui.is_pressed(:char('r'), help: "reload") { reload(edit app, folder) }
-  } else if ui.after("record", 1ms) {
-    // By now, the screen says that it's recording.
-    Tray.put(app)
-  }
-}
-
-// Runs the view, with its recordings beside it. If the view ends during one, that's canceled.
-fn run_view(edit app: App, folder: Path) -> ui.Ending {
-  with Tray = Slot.new(), ScreenIo = KeyFilter {} {
-    options = ui.Options { redraw_on: background.changed }
-    ending = tasks.cancel_when(
-      () => ui.run(edit app, options, (edit draft, edit provider) => with ui.View = edit provider {
-        show(edit draft, folder)
-      }),
-      () => background.serve((edit job, order) => record(edit job, folder, order)),
-    )
-
-    if app.order is none { return ending }
-
-    // An order that still has no receipt after this was never begun.
-    app = Tray.take_finished() else app
-    app.finish_recording(wording.stopped)
-    :interrupted
-  }
-}
-
 // Takes over the terminal, runs the view until it ends, and then puts the terminal back.
 fn run_on_screen(edit app: App, folder: Path) -> ui.Ending {
   (ending, received) = terminal.full_screen(time_to_stop, screen => with ScreenIo = screen.io() {
-    run_view(edit app, folder)
+    background.run_beside_view(edit app, folder)
   })
 
   // If a signal stopped the program, it exits by that signal once main has returned.
@@ -120,7 +66,7 @@ fn main() -> u8 {
   if ending is :quit { return 0 }
 
   // The screen may have closed before the outcome could be read.
-  if app.receipt is some(receipt) {
+  if app.recording is :finished(receipt) {
     Console.print("Your last entry was {receipt.reference}. {receipt.message}")
   }
 

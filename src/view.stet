@@ -1,6 +1,8 @@
 // Chooses the screen, and handles the keys that work on all of them.
 import extra/term_ui as ui
+import extra/tui
 import ./app { App, Question }
+import ./load
 import ./orders { Order }
 import ./screens/customers
 import ./screens/feature
@@ -10,19 +12,15 @@ import ./screens/terms
 
 const not_reloaded = "Not reloaded"
 
-pub fn show(edit app: App) {
-  ui.intercept_keys(event => {
-    // Just after an Escape, Ctrl-C reads as if Alt were held too.
-    is_ctrl_c = event is :key(:char('c'), :ctrl | :ctrl_alt)
-    if app.order is not none {
-      if is_ctrl_c { ui.quit() }
-      return true
-    }
+// Just after an Escape, Ctrl-C reads as if Alt were held too.
+pub fn is_ctrl_c(event: tui.Event) -> Bool { event is :key(:char('c'), :ctrl | :ctrl_alt) }
 
+pub fn show(edit app: App, folder: Path) {
+  ui.intercept_keys(event => {
     // A notice lasts until the next key. A receipt outlasts those that may have been meant for the
     // prompt or the recording.
     app.notice.clear()
-    if not is_ctrl_c and event is not :key(:enter | :escape, _) { app.receipt = none }
+    if not is_ctrl_c(event) and event is not :key(:enter | :escape, _) { app.dismiss_receipt() }
     false
   })
 
@@ -48,9 +46,10 @@ pub fn show(edit app: App) {
 
   if app.visit is not none and ui.is_pressed(:escape, help: "back") { app.go_back() }
   if ui.is_pressed(:char('q'), help: "quit") { ui.quit() }
-  if app.receipt is some(receipt) { ui.text(receipt.message, style: styles.warning) }
+  if ui.is_pressed(:char('r'), help: "reload") { reload(edit app, folder) }
+  if app.recording is :finished(receipt) { ui.text(receipt.message, style: styles.warning) }
   if not app.notice.is_empty() { ui.text(app.notice, style: styles.warning) }
-  if app.order is some(order) {
+  if app.recording is :under_way(order) {
     say_recording(order)
   } else if app.prompt is some(prompt) {
     ask(edit app, prompt.question)
@@ -63,6 +62,12 @@ pub fn show(edit app: App) {
   if app.reload_mistake is not none {
     ui.overlay(:top_left, () => ui.label(not_reloaded, style: styles.warning))
   }
+}
+
+fn reload(edit app: App, folder: Path) {
+  claim (app.reload_mistake is none) == (load.read_folder returned _)
+
+  app.reload(load.read_folder(folder)) catch e { app.fail_reload("{e}") }
 }
 
 // A mistake may quote a cell of any length, so the height is limited to leave room for the records.

@@ -18,7 +18,7 @@ fn app_with(take syndicate: load.Syndicate) -> App {
 }
 
 fn render(edit session: ui.Session, edit app: App) -> tui.Frame {
-  session.render((edit provider) => with ui.View = edit provider { show(edit app) })
+  session.render((edit provider) => with ui.View = edit provider { show(edit app, "records") })
 }
 
 fn frame_after(keys: Str, take app: App) -> tui.Frame {
