@@ -14,6 +14,7 @@ import extra/term_ui as ui
 import ./app { App }
 import ./orders { Order }
 import ./recording
+import ./screens/shortcuts
 import ./view
 import ./wording
 
@@ -119,7 +120,7 @@ fn hold_keys(app: App) {
     if app.recording is not :under_way(_) { return false }
 
     // `ui.run` wouldn't stop for a Ctrl-C that comes just after an Escape, so this does.
-    if view.is_ctrl_c(event) { ui.quit() }
+    if shortcuts.is_ctrl_c(event) { ui.quit() }
     true
   })
 }

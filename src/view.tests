@@ -1,6 +1,6 @@
 // These tests type into the whole interface, with the records in sample/.
 import extra/tui
-import ./app { Prompt }
+import ./app { Prompt, Question }
 import ./load
 import ./overlap
 import ./periods

@@ -1,7 +1,6 @@
 // The panel that says which sale is being judged, and the keys that change it.
 import extra/term_ui as ui
 import ../app { App }
-import ../orders { Order }
 import ../wording
 import ./styles
 
@@ -21,24 +20,6 @@ pub fn show(edit app: App) {
   if ui.is_pressed(:char('x')) { app.ask(:limit) }
   if ui.is_pressed(:char('[')) { app.move_start(-7) }
   if ui.is_pressed(:char(']')) { app.move_start(7) }
-}
-
-// All that a recording would put in the row, but for the reference.
-pub fn show_order(order: Order) {
-  ui.column(() => {
-    entry("Feature", order.feature)
-    entry("Customer", order.contract.holder.name)
-    entry("Editions", order.contract.editions.title)
-    entry("Runs", wording.order_dates(order))
-    entry("Promise", wording.order_promise(order))
-  })
-}
-
-fn entry(title: Str, text: Str) {
-  ui.row(() => {
-    ui.label(title, width: :fixed(10))
-    ui.text(text, width: :fill)
-  })
 }
 
 fn line(text: Str, keys: Str) {
