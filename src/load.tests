@@ -1,7 +1,5 @@
 import ./overlap { Shared }
-import ./samples
-
-const circulation_header = "paper,county,weekday,sunday\n"
+import ./samples { circulation_header, contracts_header, features_header, records_of }
 
 fn circulation_mistake(text: Str) -> Text {
   _ = read_circulation(text) catch e { return "{e}" }
@@ -11,7 +9,7 @@ fn circulation_mistake(text: Str) -> Text {
 fn papers_in(text: Str) -> List<Frozen<Paper>> { in_key_order(read_circulation(text)) }
 
 test "a paper's rows are added up, and papers are sorted by name" {
-  found = papers_in("{circulation_header}Star,Lake,10,20\nbugle,Lake,1,0\nStar,Pine,5,7\n")
+  found = papers_in("{circulation_header}\nStar,Lake,10,20\nbugle,Lake,1,0\nStar,Pine,5,7\n")
   expect found.map(paper => paper.name) == ["bugle", "Star"]
   expect found[1].weekday.total == 15 and found[1].sunday.total == 27
   expect found[1].sunday.copies_in("Pine") == 7 and found[0].weekday.copies_in("Pine") == 0
@@ -19,7 +17,7 @@ test "a paper's rows are added up, and papers are sorted by name" {
 
 test "case and spacing don't make a different paper or county" {
   found =
-    papers_in("{circulation_header}Bugle,Red Lake,1,0\nStar, RED\u{a0} lake,2,0\n STAR ,Pine,3,0")
+    papers_in("{circulation_header}\nBugle,Red Lake,1,0\nStar, RED\u{a0} lake,2,0\n STAR ,Pine,3,0")
   expect found.size == 2 and found[1].weekday.by_county.keys() == ["Red Lake", "Pine"]
 }
 
@@ -31,7 +29,7 @@ test "a spreadsheet's export is read" {
 
 test "copies have to be whole" {
   copies = each("1.5", "1,5", "-1", "", "12k", "1e3", "9223372036854775808")
-  expect circulation_mistake("{circulation_header}Star,Lake,1,\"{copies}\"")
+  expect circulation_mistake("{circulation_header}\nStar,Lake,1,\"{copies}\"")
     == "circulation.csv, line 2: sunday should be a whole number of copies, not \"{copies}\""
 }
 
@@ -42,7 +40,7 @@ test "a mistake in the circulation is reported with its line" {
     ("Star,\"Lake,1,1", "line 2: a quote isn't closed"),
     ("Star,A,9223372036854775807,0\nStar,B,1,0", "line 3: Star has too many copies to add up"),
   )
-  expect circulation_mistake(circulation_header + rows) == "circulation.csv, {message}"
+  expect circulation_mistake("{circulation_header}\n{rows}") == "circulation.csv, {message}"
 }
 
 expect circulation_mistake("paper,county,weekday\n")
@@ -51,11 +49,7 @@ expect circulation_mistake("paper,county,weekday\n")
 expect circulation_mistake("") == "circulation.csv, line 1: there's no column called \"paper\""
 
 fn with_contracts(rows: Str, features: Str = "Strip,comic") -> Syndicate {
-  parse(
-    "feature,kind\n{features}",
-    "{circulation_header}Star,Lake,10,20\nBugle,Lake,5,0",
-    "contract,feature,paper,editions,starts,ends,exclusive,limit\n{rows}",
-  )
+  records_of(features, "Star,Lake,10,20\nBugle,Lake,5,0", rows)
 }
 
 test "each row of contracts is kept with its feature, even if its number is repeated" {
@@ -119,14 +113,11 @@ fn mistake_in(rows: Str, features: Str = "Strip,comic") -> Text {
 }
 
 test "a weekday promise needs weekday copies too" {
-  expect parse(
-    "feature,kind\nStrip,comic",
-    "{circulation_header}Post,Lake,0,20",
-    """
-      contract,feature,paper,editions,starts,ends,exclusive,limit
-      1,Strip,Post,both,2027-01-01,,{each("weekday", "both")},5
-      """,
-  ) fails sheet.Mistake { message: "Post has a weekday promise, but no weekday copies", .. }
+  row = "1,Strip,Post,both,2027-01-01,,{each("weekday", "both")},5"
+  expect records_of("Strip,comic", "Post,Lake,0,20", row) fails sheet.Mistake {
+    message: "Post has a weekday promise, but no weekday copies",
+    ..,
+  }
 }
 
 test "a limit is never guessed or rounded" {
@@ -251,10 +242,7 @@ test "whatever is written in the files is what's loaded" (
     }
   }
 
-  var signed = typed_row(
-    ["contract", "feature", "paper", "editions", "starts", "ends", "exclusive", "limit"],
-    turn,
-  )
+  var signed = typed_row(contracts_header.split(',').map(heading => "{heading}"), turn)
   for deal in deals { signed.add(typed_row(deal.cells(), turn, deal.spelling)) }
   loaded = parse("feature,kind\nStrip 2,comic\nStrip 0,comic\nStrip 1,comic", circulation, signed)
 
@@ -284,11 +272,11 @@ test "whatever is written in the files is what's loaded" (
 
 test "an invisible character doesn't make a different county, and so hide an overlap" {
   pasted = each("Lake\u{200b}", "\u{feff}Lake", "La\u{ad}ke", "Lake \u{200e}")
-  found = papers_in("{circulation_header}Bugle,Lake,5,0\nStar,{pasted},10,0")
+  found = papers_in("{circulation_header}\nBugle,Lake,5,0\nStar,{pasted},10,0")
   expect Shared.new(found[1], found[0]).weekday == 5
 }
 
-expect circulation_mistake("{circulation_header}Star,\u{200b},1,1")
+expect circulation_mistake("{circulation_header}\nStar,\u{200b},1,1")
   == "circulation.csv, line 2: county is blank"
 
 const stray_quote = "a quote here runs on into the next row. Remove it, or join the cell's lines"
@@ -296,8 +284,8 @@ const stray_quote = "a quote here runs on into the next row. Remove it, or join 
 fn noted_contracts(rows: Str) -> Syndicate {
   parse(
     "feature,kind\nStrip,comic",
-    "{circulation_header}Star,Lake,10,20",
-    "contract,feature,paper,editions,starts,ends,exclusive,limit,note\n{rows}",
+    "{circulation_header}\nStar,Lake,10,20",
+    "{contracts_header},note\n{rows}",
   )
 }
 
@@ -351,10 +339,10 @@ test "a note with thousands in it isn't taken for a row" {
 
 // The tests below add a column of notes to one of these files, at any place among its columns.
 const good_files: [[Str; 4]] = [
-  ["feature,kind", "Strip,comic", "Advice,Column", "1984,comic"],
-  ["paper,county,weekday,sunday", "Star,Lake,10,20", "Star,39085,5,0", "Bugle,Lake,0,7"],
+  [features_header, "Strip,comic", "Advice,Column", "1984,comic"],
+  [circulation_header, "Star,Lake,10,20", "Star,39085,5,0", "Bugle,Lake,0,7"],
   [
-    "contract,feature,paper,editions,starts,ends,exclusive,limit",
+    contracts_header,
     "1,Strip,Star,both,2027-01-01,,both,5",
     "2,Strip,Star,weekday,2020-01-01,2030-01-01,none,",
     "C-3,Strip,Star,Sunday,2028-01-01,,sunday,12.5%",
@@ -411,12 +399,12 @@ test "a quoted note changes nothing, whatever its column" {
 }
 
 test "a control character doesn't make a different county, and so hide an overlap" {
-  found = papers_in("{circulation_header}Bugle,Lake,5,0\nStar,Lake\x1f,10,0")
+  found = papers_in("{circulation_header}\nBugle,Lake,5,0\nStar,Lake\x1f,10,0")
   expect Shared.new(found[1], found[0]).weekday == 5
 }
 
 test "an autocorrected apostrophe doesn't make a different county" {
-  found = papers_in("{circulation_header}Bugle,O'Brien,5,0\nStar,O’Brien,10,0")
+  found = papers_in("{circulation_header}\nBugle,O'Brien,5,0\nStar,O’Brien,10,0")
   expect Shared.new(found[1], found[0]).weekday == 5
 }
 
@@ -430,8 +418,8 @@ test "a county, a paper or a feature is the same one however its name is typed" 
   other = each(samples.retyped(name))
   loaded = parse(
     "feature,kind\n{name},comic",
-    "{circulation_header}Bugle,{name},5,0\n{name},{other},10,0\n{other},Pine,1,0",
-    "{good_files[2][0]}\n1,{other},{other},weekday,2027-01-01,,weekday,5",
+    "{circulation_header}\nBugle,{name},5,0\n{name},{other},10,0\n{other},Pine,1,0",
+    "{contracts_header}\n1,{other},{other},weekday,2027-01-01,,weekday,5",
   )
   holder = loaded.features[0].contracts[0].holder
   expect loaded.papers.size == 2 and holder.weekday.total == 11
@@ -447,7 +435,7 @@ test "a column is the same one however its heading is typed" {
 
 test "names that read differently are never taken for one" {
   other = each("St. Mary's Post-Pinon", "St. Marys Post-Piñon", "St. Mary's PostPiñon")
-  expect circulation_mistake("{circulation_header}{samples.tricky_name},A,1,1\n{other},A,1,1")
+  expect circulation_mistake("{circulation_header}\n{samples.tricky_name},A,1,1\n{other},A,1,1")
     .contains("\"{other}\" on line 3 may be the same paper")
 }
 
@@ -462,7 +450,7 @@ test "a mistake in a header is reported with its line, though blank lines come f
 }
 
 fn two_counties(first: Str, second: Str) -> Text {
-  "{circulation_header}Bugle,\"{first}\",5,0\nStar,\"{second}\",10,0"
+  "{circulation_header}\nBugle,\"{first}\",5,0\nStar,\"{second}\",10,0"
 }
 
 test "two counties that may be one are refused" {
@@ -520,7 +508,7 @@ test "one name never loads as two, however it's spelled, and different words alw
   first = typed[0].text(words, extras)
   second = typed[1].text(other_words else words, extras)
   rows = [first, first, second].map(name => "\"{name}\"")
-  var text: Text = circulation_header
+  var text: Text = "{circulation_header}\n"
   for at, name in rows {
     text.add(if is_paper { "{name},{at},1,1\n" } else { "{at},{name},1,1\n" })
   }
@@ -546,11 +534,11 @@ test "a word that may be left out still counts inside a longer word, or in the o
     ("Star,The Dalles", "Star,Dalles", false),
     ("St. Louis,Lake", "Star,St Louis", false),
   )
-  mistake = circulation_mistake("{circulation_header}{first},1,1\n{second},1,1")
+  mistake = circulation_mistake("{circulation_header}\n{first},1,1\n{second},1,1")
   expect if is_refused { mistake.contains("may be the same") } else { mistake == "no mistake" }
 }
 
-expect papers_in("{circulation_header}Star,Totalan,1,1")[0].weekday.copies_in("Totalan") == 1
+expect papers_in("{circulation_header}\nStar,Totalan,1,1")[0].weekday.copies_in("Totalan") == 1
 
 test "a county is refused as a total exactly when it has such a word, wherever and however typed" {
   word = each("total", "Totals", "SubTotal")
@@ -564,7 +552,7 @@ test "a county is refused as a total exactly when it has such a word, wherever a
     ("Lake ", "ã", false),
   )
   county = each(samples.retyped("{before}{word}{after}"))
-  mistake = circulation_mistake("{circulation_header}Total News,Lake,1,1\nStar,{county},1,1")
+  mistake = circulation_mistake("{circulation_header}\nTotal News,Lake,1,1\nStar,{county},1,1")
   expect if is_whole_word {
     mistake.starts_with("circulation.csv, line 3: ") and mistake.contains("a row of totals")
   } else {

@@ -5,6 +5,7 @@ import tasks
 import unix { FakeTerminal }
 import extra/tui
 import ./samples
+import ./terminals { ctrl_c }
 
 with Env = FakeEnv { vars: Map(), arguments: ["records"] },
   Fs, Disk, FileInfo, FileControl = samples.disk_with_records(),
@@ -24,7 +25,7 @@ test "q quits, and the terminal is put back" {
 
 test "Ctrl-C isn't a success" {
   run_as_written()
-  Stdin.after(1s, "\x03")
+  Stdin.after(1s, ctrl_c)
   expect main() == 130
 }
 
@@ -101,11 +102,10 @@ test "a missing file is named" {
 }
 
 test "contracts that are missing, emptied or not UTF-8 are never taken for no contracts" {
-  header = "contract,feature,paper,editions,starts,ends,exclusive,limit\n"
   match each(0..3) {
     0 => io.remove("records/contracts.csv")
     1 => io.save("records/contracts.csv", "")
-    else => io.save("records/contracts.csv", concat([header, [0xe9]]))
+    else => io.save("records/contracts.csv", concat([samples.contracts_header, ['\n', 0xe9]]))
   }
 
   expect main() == 1 and Stdout.out.is_empty()

@@ -5,23 +5,18 @@ import tasks
 import server/scenarios { HostProcess }
 import ./main
 import ./scenes {
-  add_row, added, confirm_and_wait, copy_sample, press, run_with, screen_of, start_on_sample,
-  start_wide_on_sample, wide,
+  add_row, added, confirm_and_wait, copy_sample, dewey_row, press, renew_dewey, run_with, screen_of,
+  start_on_sample, start_wide_on_sample, to_dewey, wide,
 }
+import ./terminals { ctrl_c, ctrl_u, down, escape }
 
-const escape = "\x1b"
-const clear = "\x15"  // Ctrl-U
-const ctrl_c = "\x03"
-
-const renew_dewey = "\r/dewey\rc"
-const dewey_row = "C-110,Dewey & Decimal,Alder Falls Courier,both,2029-01-01,2029-12-30,both,20\n"
 const renew_capitol = "/bugle\r\r/capitol\rc"
 const sell_gardener = "\r/patient\rwC-115"
 const gardener_row = "C-115,The Patient Gardener,Alder Falls Courier,both,2027-02-01,,none,\n"
 
 test "a reference that's retyped after Enter doesn't record a second year" with scenarios {
   scenarios.run(main.main, autostart: false, () => {
-    screen = press(start_on_sample(), "{renew_dewey}\r{clear}c-2\r")
+    screen = press(start_on_sample(), "{renew_dewey}\r{ctrl_u}c-2\r")
     expect added() == dewey_row
     expect screen.contains("Recorded C-110 through 2029-12-30") and screen.contains("Catalog")
   })
@@ -103,7 +98,7 @@ test "an outcome is printed at Ctrl-C while it's on the screen, and never at q" 
 
     (keys, exit_code, printed) = each(
       ("{ctrl_c}", 130, "Your last entry was C-115. {outcome}\r\n"),
-      ("\x1b[B{ctrl_c}", 130, ""),
+      ("{down}{ctrl_c}", 130, ""),
       ("q", 0, ""),
     )
     program.type_text(keys)
@@ -126,12 +121,12 @@ test "Ctrl-C doesn't wait for the colleague, and says that nothing was recorded"
 
 // Each way for a recording to end, with the keys that come before its Enter.
 table Attempt     | keys: Str               | outcome: Str {
-  sale            | "\r/patient\rwC-115"    | "Recorded C-115"
-  renewal         | "\r/dewey\rc"           | "Recorded C-110"
-  renewal_on_page | "\r/dewey\r\rc"         | "Recorded C-110"
+  sale            | sell_gardener           | "Recorded C-115"
+  renewal         | renew_dewey             | "Recorded C-110"
+  renewal_on_page | "{to_dewey}\rc"         | "Recorded C-110"
   refusal         | "/bugle\r\r/capitol\rc" | "Not recorded: the renewal's promise"
   taken_reference | "\r/patient\rwC-101"    | "Not recorded: Harbor City Star already has"
-  bad_file        | "\r/patient\rwC-115"    | "Not recorded, since the files don't load"
+  bad_file        | sell_gardener           | "Not recorded, since the files don't load"
 }
 
 // Starts the program on a fresh sample, and leaves it waiting for the attempt's Enter.
@@ -147,7 +142,7 @@ fn prepare(attempt: Attempt) -> HostProcess {
 const stray_keys: [Str] = [
   "\r",
   escape,
-  clear,
+  ctrl_u,
   "c",
   "w",
   "e",
@@ -156,7 +151,7 @@ const stray_keys: [Str] = [
   "x",
   "/",
   "2",
-  "\x1b[B",
+  down,
   "\x1b[<0;20;10M\x1b[<0;20;10m",
   "\x1b[200~C-7\x1b[201~",
   "\x1a",

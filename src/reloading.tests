@@ -4,9 +4,8 @@ import ./main
 import ./scenes {
   Columns, Rows, add_row, change, copy_sample, press, start_on_sample, start_wide_on_sample, wide,
 }
+import ./terminals { down, escape, squeezed }
 
-const down = "\x1b[B"
-const escape = "\x1b"
 const warning = "Not reloaded, so these are still the earlier records."
 
 test "r judges the catalog by a holder's new figures, to the copy" with scenarios {
@@ -17,9 +16,7 @@ test "r judges the catalog by a holder's new figures, to the copy" with scenario
     // The Courier shares 20,500 weekday copies, which is just under 15% of 136,667.
     for (copies, why) in [(112_666, "Harbor City Star"), (112_667, "Harbor City Star (Sunday)")] {
       change("circulation.csv", "Star,Harbor,96000", "Star,Harbor,{copies}")
-      expect press(program, "r", wide)
-        .lines()
-        .any(line => line.contains("Barnacle Bay") and line.contains("  {why}  "))
+      expect squeezed(press(program, "r", wide)).contains("Blocked Barnacle Bay comic {why}\n")
     }
   })
 }

@@ -5,15 +5,10 @@ import server/scenarios { HostProcess }
 import ./main
 import ./samples
 import ./scenes {
-  add_row, added, change, contracts, copy_sample, expect_turns_taken, press, run_with, start,
-  start_on_sample, start_wide_on_sample, wide,
+  add_row, added, change, contracts, copy_sample, dewey_row, expect_turns_taken, press, renew_dewey,
+  run_with, start, start_on_sample, start_wide_on_sample, to_dewey, wide,
 }
-
-const escape = "\x1b"
-const clear = "\x15"  // Ctrl-U
-
-const to_dewey = "\r/dewey\r"
-const dewey_terms = "Dewey & Decimal,Alder Falls Courier,both,2029-01-01,2029-12-30,both,20\n"
+import ./terminals { backspace, ctrl_u, escape, unwrapped }
 
 fn start_with(rows: Str) -> HostProcess {
   copy_sample()
@@ -21,13 +16,10 @@ fn start_with(rows: Str) -> HostProcess {
   start()
 }
 
-// The screen's words, without its borders and line breaks.
-fn words(screen: Str) -> Text { screen.replace("│", " ").words().list().join(" ") }
-
 test "a renewal is shown and recorded, and can be renewed in turn from its page" with scenarios {
   scenarios.run(main.main, autostart: false, () => {
     program = start_on_sample()
-    asked = press(program, "{to_dewey}c")
+    asked = press(program, renew_dewey)
     for shown in [
       "╭ Record this renewal ",
       "│ Feature   Dewey & Decimal ",
@@ -44,7 +36,7 @@ test "a renewal is shown and recorded, and can be renewed in turn from its page"
     expect added() == ""
     expect press(program, "\r")
       .contains("Recorded C-110 through 2029-12-30: Dewey & Decimal for Alder Falls Courier.")
-    expect added() == "C-110,{dewey_terms}"
+    expect added() == dewey_row
 
     page = press(program, "\r")
     expect page.count("Alder Falls Courier, contract C-110") == 2
@@ -58,9 +50,9 @@ test "a renewal is shown and recorded, and can be renewed in turn from its page"
 test "a renewal under a new reference keeps the feature from a rival" with scenarios {
   scenarios.run(main.main, autostart: false, () => {
     program = start_on_sample()
-    expect words(press(program, "\r")).contains("Soon free Gravel Road")
+    expect unwrapped(press(program, "\r")).contains("Soon free Gravel Road")
     _ = press(program, escape)
-    _ = press(program, "/bugle\r\r/gravel\rc\x7f\x7f15\r")
+    _ = press(program, "/bugle\r\r/gravel\rc{backspace}{backspace}15\r")
     expect added() == "C-115,Gravel Road,Birchwood Bugle,weekday,2027-03-01,2028-02-27,weekday,25\n"
 
     _ = press(program, escape)
@@ -72,7 +64,7 @@ test "a renewal under a new reference keeps the feature from a rival" with scena
 
 test "the sale on the screen plays no part in a renewal, and stays as it was" with scenarios {
   scenarios.run(main.main, autostart: false, () => {
-    screen = words(press(start_on_sample(), "/tide\r\rx50\rl2027-06-30\r/second\rc\r"))
+    screen = unwrapped(press(start_on_sample(), "/tide\r\rx50\rl2027-06-30\r/second\rc\r"))
     expect added()
       == "C-112,Second Helpings,Tidewater Times,sunday,2027-04-15,2028-04-12,sunday,10\n"
     expect screen.contains("Editions weekday and Sunday e editions")
@@ -145,7 +137,7 @@ test "c says why there's nothing to renew" with scenarios {
         "52 more weeks of contract C-115 would pass the end of the calendar.",
       ),
     )
-    screen = words(press(start_with(row), "{keys}\r{each("", "\r")}c"))
+    screen = unwrapped(press(start_with(row), "{keys}\r{each("", "\r")}c"))
     expect screen.contains("Nothing to renew: {why}") and not screen.contains("Record this")
     expect added() == row
   })
@@ -170,20 +162,20 @@ test "Escape cancels a renewal, and a refused reference can be corrected" with s
       ("", "The reference can't be blank."),
       ("c-101", "Harbor City Star already has the reference c-101."),
     ] {
-      screen = press(program, "{clear}{typed}\r")
+      screen = press(program, "{ctrl_u}{typed}\r")
       expect screen.contains(refusal) and screen.contains("2029-01-01 to 2029-12-30")
       expect added() == ""
     }
 
-    expect press(program, "{clear}C-115\r").contains("Recorded C-115 through 2029-12-30")
-    expect added() == "C-115,{dewey_terms}"
+    expect press(program, "{ctrl_u}C-115\r").contains("Recorded C-115 through 2029-12-30")
+    expect added() == dewey_row.replace("C-110", "C-115")
   })
 }
 
 test "a renewal whose reference was taken is shown again just as it was confirmed" with scenarios {
   scenarios.run(main.main, autostart: false, () => {
     program = start_on_sample()
-    _ = press(program, "{to_dewey}c{clear}C-101")
+    _ = press(program, "{renew_dewey}{ctrl_u}C-101")
     change("features.csv", "Dewey & Decimal", "DEWEY & DECIMAL")
     asked = press(program, "\r")
     expect asked.contains("already has the reference C-101.")
@@ -233,14 +225,14 @@ test "a renewal that would break a rule is refused at Enter, with the reason" wi
     )
     program = start_with(row)
     expect press(program, "{keys}c").contains("Record this renewal")
-    expect words(press(program, "\r")).contains("Not recorded: {why}") and added() == row
+    expect unwrapped(press(program, "\r")).contains("Not recorded: {why}") and added() == row
   })
 }
 
 test "a renewal is judged on the files as they are at Enter" with scenarios {
   scenarios.run(main.main, autostart: false, () => {
     program = start_on_sample()
-    _ = press(program, "{to_dewey}c")
+    _ = press(program, renew_dewey)
     (before, after, shown) = each(
       ("2028-12-31", "2028-11-30", "the row that was being renewed has been changed or removed."),
       ("2028-12-31", "2028-12-32", "Not reloaded"),
@@ -252,7 +244,7 @@ test "a renewal is judged on the files as they are at Enter" with scenarios {
     )
     edited = samples.text("contracts.csv").replace(before, after)
     scenarios.write_file("records/contracts.csv", edited)
-    screen = words(press(program, "\r"))
+    screen = unwrapped(press(program, "\r"))
     expect screen.contains("Not recorded") and screen.contains(shown) and contracts() == edited
   })
 }
@@ -261,18 +253,18 @@ test "a corrected reference doesn't record a renewal whose old row has changed s
     with scenarios {
   scenarios.run(main.main, autostart: false, () => {
     program = start_on_sample()
-    expect press(program, "{to_dewey}c{clear}C-101\r").contains("already has the reference")
+    expect press(program, "{renew_dewey}{ctrl_u}C-101\r").contains("already has the reference")
     edited = samples.text("contracts.csv").replace("2028-12-31,both,20", "2028-12-31,both,10")
     scenarios.write_file("records/contracts.csv", edited)
-    expect press(program, "{clear}C-115\r").contains("has been changed") and contracts() == edited
+    expect press(program, "{ctrl_u}C-115\r").contains("has been changed") and contracts() == edited
   })
 }
 
 test "w records the sale on the screen after a renewal, whatever became of that" with scenarios {
   scenarios.run(main.main, autostart: false, () => {
     program = start_on_sample()
-    _ = press(program, "{to_dewey}c")
-    (first, second) = each((escape, ""), ("{clear}C-101\r", escape), ("\r", ""))
+    _ = press(program, renew_dewey)
+    (first, second) = each((escape, ""), ("{ctrl_u}C-101\r", escape), ("\r", ""))
     for keys in [first, second] { _ = press(program, keys) }
     expect press(program, "f2031-01-01\rw").contains("Record this sale")
     _ = press(program, "C-115\r")
@@ -284,9 +276,9 @@ test "a renewal takes turns with a colleague's that's confirmed at the same mome
   set_time_limit(120s)
   scenarios.run(main.main, autostart: false, () => {
     copy_sample()
-    renewal = "C-110,{dewey_terms.trim()}"
+    renewal = dewey_row.trim()
     (keys, row, clash) = each(
-      ("{to_dewey}c", renewal, some("has already bought it")),
+      (renew_dewey, renewal, some("has already bought it")),
       (
         "/star\r\rf2029-06-01\r/dewey\rwC-116",
         "C-116,Dewey & Decimal,Harbor City Star,both,2029-06-01,,none,",
@@ -298,7 +290,7 @@ test "a renewal takes turns with a colleague's that's confirmed at the same mome
         none,
       ),
     )
-    orders: [(HostProcess, Str)] = [(run_with("{to_dewey}c"), renewal), (run_with(keys), row)]
+    orders: [(HostProcess, Str)] = [(run_with(renew_dewey), renewal), (run_with(keys), row)]
     sim.set_max_delay(200ms)  // Longer pauses could rightly add up to a busy file.
     simulate(only: [], () => {
       for (program, _) in orders { program.type_text("\r") }

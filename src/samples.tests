@@ -54,6 +54,26 @@ pub fn texts() -> Files {
 
 pub fn syndicate() -> Syndicate { texts().records() }
 
+// Returns the contracts that follow the sample's. All else has to be as it was.
+pub fn rows_added(now: Files) -> Text {
+  sample = texts()
+  expect now.features == sample.features and now.circulation == sample.circulation
+  now.contracts.strip_prefix(sample.contracts) else panic("the earlier rows have changed")
+}
+
+pub const features_header = "feature,kind"
+pub const circulation_header = "paper,county,weekday,sunday"
+pub const contracts_header = "contract,feature,paper,editions,starts,ends,exclusive,limit"
+
+// Loads three files that have these rows below their headers.
+pub fn records_of(features: Str = "", circulation: Str = "", signed: Str = "") -> Syndicate {
+  load.parse(
+    "{features_header}\n{features}",
+    "{circulation_header}\n{circulation}",
+    "{contracts_header}\n{signed}",
+  )
+}
+
 // A spreadsheet shows none of these: control characters, a soft hyphen, zero-width characters,
 // marks of direction, and what's left of a pasted picture.
 const unseen = "\x00\x01\x1a\x1f\x7f\u{9d}\u{ad}\u{200b}\u{200e}\u{2060}\u{fe0f}\u{feff}\u{fffc}"

@@ -2,7 +2,15 @@
 import tasks
 import extra/tui
 import server/scenarios { HostProcess }
+import ./load { Files }
 import ./samples
+
+// The keys that select the Courier's Dewey & Decimal and ask to renew it, and that renewal's row.
+pub const to_dewey = "\r/dewey\r"
+pub const renew_dewey = "{to_dewey}c"
+
+pub const dewey_row =
+  "C-110,Dewey & Decimal,Alder Falls Courier,both,2029-01-01,2029-12-30,both,20\n"
 
 pub fn copy_sample() {
   for (name, bytes) in samples.files { scenarios.write_file("records/{name}", bytes) }
@@ -54,17 +62,18 @@ pub fn change(name: Str, before: Str, after: Str) {
   scenarios.write_file("records/{name}", samples.text(name).replace(before, after))
 }
 
-pub fn contracts() -> Text {
-  scenarios.read_file("records/contracts.csv") else panic("it's gone")
+fn file(name: Str) -> Text {
+  scenarios.read_file("records/{name}") else panic("it's gone")
 }
 
-// Returns the rows that follow the sample's. All else has to be as it was.
-pub fn added() -> Text {
-  for name in ["features.csv", "circulation.csv"] {
-    expect scenarios.read_file("records/{name}") == samples.text(name)
-  }
+pub fn contracts() -> Text { file("contracts.csv") }
 
-  contracts().strip_prefix(samples.text("contracts.csv")) else panic("earlier rows have changed")
+pub fn added() -> Text {
+  samples.rows_added(Files {
+    features: file("features.csv"),
+    circulation: file("circulation.csv"),
+    contracts: contracts(),
+  })
 }
 
 // Types the keys into a new run of the program.

@@ -10,14 +10,7 @@ import ./scenes {
   add_row, added, change, confirm_and_wait, contracts, copy_sample, expect_turns_taken, press,
   run_with, start, start_on_sample, start_wide_on_sample, wide,
 }
-
-const escape = "\x1b"
-
-// The catalog's row for a feature, with single spaces.
-fn row_of(feature: Str, screen: Str) -> Text {
-  line = screen.lines().first_where(row => row.contains(" {feature} ")) else panic("no {feature}")
-  line.replace("│", "").words().list().join(" ")
-}
+import ./terminals { backspace, escape, squeezed }
 
 test "a sale is shown, recorded and then honored, even after a restart" with scenarios {
   scenarios.run(main.main, autostart: false, () => {
@@ -66,7 +59,7 @@ test "a sale is judged again on the files as they are" with scenarios {
     add_row("contracts.csv", signed)
     refused = press(program, "wC-116\r")
     expect refused.contains("Not recorded: Under the Hood is no longer available")
-    expect row_of("Under the Hood", refused).starts_with("Blocked") and added() == signed
+    expect squeezed(refused).contains("\nBlocked Under the Hood") and added() == signed
     expect press(program, "\r").contains("Harbor City Star, contract C-115")
 
     _ = press(program, escape)
@@ -180,7 +173,8 @@ test "a sale whose reference was taken is shown again as the files now spell it"
     asked = press(program, "\r", wide)
     expect asked.contains("Not recorded: Harbor City Star already has the reference C-101.")
     expect asked.contains("Feature   THE PATIENT GARDENER") and asked.contains("C-101 ")
-    expect press(program, "\x7f\x7f15\r", wide).contains("Recorded C-115: THE PATIENT GARDENER")
+    expect press(program, "{backspace}{backspace}15\r", wide)
+      .contains("Recorded C-115: THE PATIENT GARDENER")
     expect contracts()
       == samples.text("contracts.csv")
         + "C-115,THE PATIENT GARDENER,Alder Falls Courier,both,2027-02-01,,none,\n"
@@ -208,7 +202,7 @@ test "if contracts.csv can't be written, the screen says why, and all else works
     screen = press(program, "\r/hood\rwC-115\r")
     expect screen.contains("Not recorded, since the row can't be written")
       and screen.contains("denied")
-    expect row_of("Under the Hood", screen).starts_with("Available") and added() == ""
+    expect squeezed(screen).contains("\nAvailable Under the Hood") and added() == ""
     expect press(program, "r").contains("The files were read again.")
   })
 }

@@ -4,14 +4,11 @@ import ./app { Prompt, Question }
 import ./load
 import ./overlap
 import ./periods
+import ./samples { records_of }
+import ./terminals { down, end_key, escape, page_down, squeezed }
 import ./wording
-import ./samples
 import ./catalog
 import ./contracts
-
-const down = "\x1b[B"
-const page_down = "\x1b[6~"
-const escape = "\x1b"
 
 fn app_with(take syndicate: load.Syndicate) -> App {
   App.new(syndicate, periods.parse_day("2027-02-01") else panic("that's a date"))
@@ -28,33 +25,15 @@ fn frame_after(keys: Str, take app: App) -> tui.Frame {
   render(edit session, edit app)
 }
 
-// Drops the sides of the panels, the scroll bar, and the spaces that line things up.
-fn tidy(text: Str) -> Text {
-  text
-    .replace("│", " ")
-    .replace("┃", " ")
-    .lines()
-    .map(line => line.words().list().join(" "))
-    .join("\n")
-}
-
 fn screen_after(keys: Str) -> Text {
-  tidy(frame_after(keys, app_with(samples.syndicate())).text())
+  squeezed(frame_after(keys, app_with(samples.syndicate())).text())
 }
 
 fn selection_after(keys: Str) -> Text {
-  tidy(ui.highlighted_text(frame_after(keys, app_with(samples.syndicate()))))
+  squeezed(ui.highlighted_text(frame_after(keys, app_with(samples.syndicate()))))
 }
 
-fn app_with_only(circulation: Str) -> App {
-  app_with(
-    load.parse(
-      "feature,kind",
-      "paper,county,weekday,sunday\n{circulation}",
-      "contract,feature,paper,editions,starts,ends,exclusive,limit",
-    )
-  )
-}
+fn app_with_only(circulation: Str) -> App { app_with(records_of(circulation: circulation)) }
 
 test "the papers are listed with their circulation" {
   expect selection_after("") == "Alder Falls Courier"
@@ -85,7 +64,7 @@ fn screen_at(columns: Int, keys: Str, take app: App) -> Text {
   var session = ui.Session.new((columns, 24))
   _ = render(edit session, edit app)
   session.send_keys(keys, uses_alt: false)
-  tidy(render(edit session, edit app).text())
+  squeezed(render(edit session, edit app).text())
 }
 
 test "a customer's own contract shows as already bought, even if it ends soon or isn't alone" {
@@ -164,8 +143,7 @@ test "opening a blocked feature shows the contracts, editions and counties in th
 
 // Five rivals each hold all of 30 features, and share 30 counties with the first paper.
 fn crowded_app() -> App {
-  var features = "feature,kind\n", circulation = "paper,county,weekday,sunday\n"
-  var signed = "contract,feature,paper,editions,starts,ends,exclusive,limit\n"
+  var features = "", circulation = "", signed = ""
   for number in 10..40 {
     features.add("Strip {number},comic\n")
     circulation.add("Bugle,County {number},2000000,0\n")
@@ -175,7 +153,7 @@ fn crowded_app() -> App {
     }
   }
 
-  app_with(load.parse(features, circulation, signed))
+  app_with(records_of(features, circulation, signed))
 }
 
 // Types the keys on a terminal of 80 by 24, and returns that screen and each one that follows as
@@ -185,7 +163,7 @@ fn scrolled_screens(keys: Str, scroll: Str, times: Int) -> Text {
   _ = render(edit session, edit app)
   session.send_keys(keys, uses_alt: false)
   for _ in 0..=times {
-    seen.add(tidy(render(edit session, edit app).text()))
+    seen.add(squeezed(render(edit session, edit app).text()))
     session.send_keys(scroll, uses_alt: false)
   }
 
@@ -227,13 +205,10 @@ test "scrolling the first screen reaches every county of a paper" {
 // The Star holds the only feature, and sells in the same one county as the Bugle.
 fn app_sharing(county: Str) -> App {
   app_with(
-    load.parse(
-      "feature,kind\nStrip,comic",
-      "paper,county,weekday,sunday\nBugle,\"{county}\",5,0\nStar,\"{county}\",7,0",
-      """
-        contract,feature,paper,editions,starts,ends,exclusive,limit
-        1,Strip,Star,weekday,2020-01-01,,weekday,5
-        """,
+    records_of(
+      "Strip,comic",
+      "Bugle,\"{county}\",5,0\nStar,\"{county}\",7,0",
+      "1,Strip,Star,weekday,2020-01-01,,weekday,5",
     )
   )
 }
@@ -249,7 +224,7 @@ test "every word of a county's name can be read, on both screens that list count
   _ = render(edit session, edit app)
   (keys, figures) = each(("", "5 0"), ("\r\r", "7 5 5"))
   session.send_keys(keys, uses_alt: false)
-  screen = tidy(render(edit session, edit app).text())
+  screen = squeezed(render(edit session, edit app).text())
   expect words.all(word => screen.contains(word))
   expect screen.lines().any(line => line.contains(words[0]) and line.ends_with(" {figures}"))
 }
@@ -297,16 +272,7 @@ test "from 50 columns up, a county's words and figures are whole on both screens
     }
   }
 
-  app = app_with(
-    load.parse(
-      "feature,kind\nStrip,comic",
-      "paper,county,weekday,sunday\n{figures}",
-      """
-        contract,feature,paper,editions,starts,ends,exclusive,limit
-        1,Strip,Star,weekday,2020-01-01,,weekday,0
-        """,
-    )
-  )
+  app = app_with(records_of("Strip,comic", figures, "1,Strip,Star,weekday,2020-01-01,,weekday,0"))
   screens: [(Str, [Int])] = [
     ("", [sold.0, sold.1]),
     ("\r\r", [sold.1, sold.0, min(sold.0, sold.1)]),
@@ -320,7 +286,7 @@ test "from 50 columns up, a county's words and figures are whole on both screens
 
 test "the last of many papers can be picked" {
   app = app_with_only(List.filled_by(90, n => "Paper {n + 10},Lake,1,1").join("\n"))
-  expect frame_after("\x1b[F\r", app).text().contains("Selling to Paper 99")
+  expect frame_after("{end_key}\r", app).text().contains("Selling to Paper 99")
 }
 
 test "an opened feature is titled with its own name" {
@@ -342,7 +308,7 @@ test "the date on the screen is the first that can be sold, for every sample cus
   for row in 0..app.syndicate.features.size {
     app.select_feature(row)
     (_, some(promised)) =
-      tidy(frame_after("\r", app).text()).cut_text("could start on ") else continue
+      squeezed(frame_after("\r", app).text()).cut_text("could start on ") else continue
     first = periods.parse_day(promised[..10]) else panic("that isn't a date")
     for day in [first - 1, first] {
       screen = frame_after("\rf{periods.day_text(day)}\r", app).text()
@@ -461,7 +427,7 @@ test "a feature comes free on the first day from which the sale could run to its
     ),
     ("l2027-04-15\r", "Soon free Second Helpings column Free from 2027-04-15"),
   )
-  expect tidy(frame_after("\rl2027-03-31\r{keys}", app_with(syndicate)).text()).contains(shown)
+  expect squeezed(frame_after("\rl2027-03-31\r{keys}", app_with(syndicate)).text()).contains(shown)
 }
 
 test "a page doesn't deny that a feature is free for the first part of the sale" {
@@ -509,11 +475,7 @@ test "reloading keeps the customer, with its new figures" {
 }
 
 fn two_features(customer: Str, strip: Str) -> load.Syndicate {
-  load.parse(
-    "feature,kind\nAdvice,column\n{strip},comic",
-    "paper,county,weekday,sunday\nBugle,Lake,1,1\n{customer},Lake,1,1",
-    "contract,feature,paper,editions,starts,ends,exclusive,limit",
-  )
+  records_of("Advice,column\n{strip},comic", "Bugle,Lake,1,1\n{customer},Lake,1,1")
 }
 
 fn opened_after_reloading(take syndicate: load.Syndicate) -> (Text, Text)? {
@@ -559,7 +521,7 @@ const presses: [Str] = [
   "\r",
   escape,
   down,
-  "\x1b[F",
+  end_key,
   "\t",
   "a",
   "s",
@@ -659,7 +621,7 @@ test "the sale's dates change only as the salesperson asks, whatever else is don
     var session = ui.Session.new((100, 50))
     _ = render(edit session, edit app)
     session.send_keys(keys, uses_alt: false)
-    screen = tidy(render(edit session, edit app).text())
+    screen = squeezed(render(edit session, edit app).text())
     app.prompt = none
     app.notice.clear()
     expect screen.contains(ends_too_soon) == is_refused
@@ -712,7 +674,7 @@ test "with any customer and typed last day, a page says what trying every start 
     }
 
     app.select_feature(row)
-    expect tidy(frame_after("\r", app).text()).contains(" in the way. {sentence}\n")
+    expect squeezed(frame_after("\r", app).text()).contains(" in the way. {sentence}\n")
   }
 }
 
@@ -832,7 +794,7 @@ fn screen_with_june_carrier(keys: Str) -> Text {
       samples.text("contracts.csv") + added,
     )
   )
-  tidy(frame_after("/patient\r{keys}", app).text())
+  squeezed(frame_after("/patient\r{keys}", app).text())
 }
 
 test "the promise stays through a reload and other dates, and counts in the free day" {
@@ -871,7 +833,7 @@ test "the limit on the screen is the lowest that can be typed, for every sample 
   for _ in 0..each(0..3) { app.next_editions() }
   for row in 0..app.syndicate.features.size {
     app.select_feature(row)
-    page = tidy(frame_after("\r", app).text())
+    page = squeezed(frame_after("\r", app).text())
     expect page.contains(lowest_is) == page.contains("Available: this sale")
     (_, some(rest)) = page.cut_text(lowest_is) else continue
     lowest = load.parse_limit(rest.cut('%').0) else panic("that isn't a limit")
