@@ -5,8 +5,8 @@ import tasks
 import server/scenarios { HostProcess }
 import ./main
 import ./scenes {
-  add_row, added, confirm_and_wait, copy_sample, dewey_row, press, renew_dewey, run_with, screen_of,
-  start_on_sample, start_wide_on_sample, to_dewey, wide,
+  add_row, added, copy_sample, dewey_row, each_step, locked_step, pause_save, press, renew_dewey,
+  run_with, screen_of, start_on_sample, start_wide_on_sample, to_dewey, wide,
 }
 import ./terminals { ctrl_c, ctrl_u, down, escape }
 
@@ -49,20 +49,15 @@ const colleague_row = "C-116,Under the Hood,Harbor City Star,both,2027-02-01,,no
 fn held_up(meanwhile: concurrent fn(HostProcess)) -> HostProcess? {
   copy_sample()
   colleague = run_with("/star\r\r/hood\rwC-116")
-  operation = each(1..=24)
-  (_, during) = sim.pause_at_file_operation(
-    operation,
-    2m,
-    () => confirm_and_wait(colleague),
-    _ => {
-      program = run_with("{sell_gardener}\r")
-      is_held_up = not added().contains("C-115")
-      if is_held_up { meanwhile(program) }
-      (program, is_held_up)
-    },
-  )
+  step = each_step()
+  during = pause_save(colleague, step, () => {
+    program = run_with("{sell_gardener}\r")
+    is_held_up = not added().contains("C-115")
+    if is_held_up { meanwhile(program) }
+    (program, is_held_up)
+  })
 
-  if operation == 12 { expect during is some((_, true)) }  // So some step does hold it up.
+  if step == locked_step { expect during is some((_, true)) }  // So some step does hold it up.
   (program, true) = try during else return none
   program
 }
@@ -232,22 +227,16 @@ test "whenever Ctrl-C follows Enter, what's printed agrees with the file" with s
   })
 }
 
-test "so it does if Ctrl-C comes at any step of the save" with scenarios {
+test "at whichever step of a save Ctrl-C comes, what's printed agrees with the file"
+    with scenarios {
   set_time_limit(120s)
   scenarios.run(main.main, autostart: false, () => {
     program = prepare(:sale)
-    operation = each(1..=24)
-    (_, pressed) = sim.pause_at_file_operation(
-      operation,
-      2m,
-      () => confirm_and_wait(program),
-      _ => {
-        program.type_text(ctrl_c)
-        _ = tasks.sleep(1s)
-      },
-    )
+    pressed = pause_save(program, each_step(), () => {
+      program.type_text(ctrl_c)
+      _ = tasks.sleep(1s)
+    })
 
-    if operation == 24 { expect pressed is none }  // So no step was left out.
     if pressed is not none { expect_last_words_agree_with_file(program) }
   })
 }

@@ -1,4 +1,5 @@
 // Runs the real main on a simulated machine. Call these inside `scenarios.run`.
+import sim
 import tasks
 import extra/tui
 import server/scenarios { HostProcess }
@@ -83,8 +84,29 @@ pub fn run_with(keys: Str) -> HostProcess {
   program
 }
 
-// For `sim.pause_at_file_operation`, whose pause ends as soon as this returns.
-pub fn confirm_and_wait(program: HostProcess) {
+// A step is one of a save's file operations. By the first of these, it has locked its colleagues
+// out.
+pub const locked_step = 12
+const step_after_last = 24
+
+pub fn each_step() -> Int { each(1..=step_after_last) }
+
+// Presses Enter in the program's prompt, and pauses its save before this step to call `interrupt`.
+// Returns none if the save was over by then.
+pub fn pause_save<T: Owned>(
+  program: HostProcess,
+  step: Int,
+  interrupt: concurrent fn() -> T,
+) -> T? {
+  (_, done) =
+    sim.pause_at_file_operation(step, 2m, () => confirm_and_wait(program), _ => interrupt())
+  if step <= locked_step { expect done is not none }
+  if step == step_after_last { expect done is none }  // So no step was left out.
+  done
+}
+
+// The pause ends as soon as this returns.
+fn confirm_and_wait(program: HostProcess) {
   program.type_text("\r")
   _ = tasks.sleep(1m)
 }

@@ -3,11 +3,11 @@ import file_details
 import sim
 import system
 import tasks
-import server/scenarios { HostProcess }
+import server/scenarios
 import ./main
 import ./samples
 import ./scenes {
-  add_row, added, change, confirm_and_wait, contracts, copy_sample, expect_turns_taken, press,
+  add_row, added, change, contracts, copy_sample, each_step, expect_turns_taken, pause_save, press,
   run_with, start, start_on_sample, start_wide_on_sample, wide,
 }
 import ./terminals { backspace, escape, squeezed }
@@ -226,17 +226,6 @@ const other_sales: [(Str, Str, Str?)] = [
   (courier_sale, courier_row, "is no longer available"),
 ]
 
-// Confirms the Courier's sale, and calls `interrupt` before one of its file operations. The test is
-// run once for each of those, and then gets none.
-fn during_each_step<T: Owned>(program: HostProcess, interrupt: concurrent fn() -> T) -> T? {
-  operation = each(1..=60)
-  (_, done) =
-    sim.pause_at_file_operation(operation, 2m, () => confirm_and_wait(program), _ => interrupt())
-  if operation == 10 { expect done is not none }
-  if operation == 60 { expect done is none }  // So no step was left out.
-  done
-}
-
 test "two sales take turns, at whichever step of one the other is recorded" with scenarios {
   set_time_limit(120s)
   scenarios.run(main.main, autostart: false, () => {
@@ -246,7 +235,7 @@ test "two sales take turns, at whichever step of one the other is recorded" with
 
     // The colleague starts during the pause, since a program that's already open is paused too.
     (was_in, second) =
-      during_each_step(first, () => (added() != "", run_with("{keys}\r"))) else return
+      pause_save(first, each_step(), () => (added() != "", run_with("{keys}\r"))) else return
 
     // If the first row was already in, the feature is blocked from the start, and Enter opens it.
     told = if was_in and clash == "is no longer available" {
@@ -281,7 +270,7 @@ test "a colleague's program that's stopped while it records holds this one up on
   set_time_limit(120s)
   scenarios.run(main.main, autostart: false, () => {
     copy_sample()
-    screen = during_each_step(run_with(courier_sale), () => {
+    screen = pause_save(run_with(courier_sale), each_step(), () => {
       program = run_with("/star\r\r/hood\rwC-116\r")
       _ = tasks.sleep(31s)
       press(program, "")
@@ -299,7 +288,7 @@ test "a kill at any step leaves the whole row or none, and the next sale can be 
   scenarios.run(main.main, autostart: false, () => {
     copy_sample()
     first = run_with(courier_sale)
-    _ = during_each_step(first, () => first.signal(:kill))
+    _ = pause_save(first, each_step(), () => first.signal(:kill))
     left = added()
     expect left == "" or left == "{courier_row}\n"
     (keys, row, _) = other_sales[1]
