@@ -6,37 +6,20 @@ import time
 from contextlib import contextmanager
 
 sys.dont_write_bytecode = True
-from terminals import press, start
+from records import comics, contract_lines, write_records
+from terminals import press, running
 
 RENEWAL = "C-0-{0},Strip 0,Paper {0},both,2028-01-01,2028-12-29,none,\n"
 
 
-def write(name, header, rows):
-    with open(name, "w") as file:
-        file.write("\n".join([header, *rows, ""]))
-
-
-def write_records(strips, papers, counties_of, years_of, promise="none,"):
+def write_shape(strips, papers, counties_of, years_of, promise="none,"):
     """Each paper has a row for each strip and each of its years."""
-    write("features.csv", "feature,kind", (f"Strip {f},comic" for f in range(strips)))
-    write("circulation.csv", "paper,county,weekday,sunday", (
-        f"Paper {p},County {c},100,100" for p in range(papers) for c in counties_of(p)
-    ))
-    write("contracts.csv", "contract,feature,paper,editions,starts,ends,exclusive,limit", (
+    circulation = (f"Paper {p},County {c},100,100" for p in range(papers) for c in counties_of(p))
+    contracts = (
         f"C-{f}-{p},Strip {f},Paper {p},both,{y:04}-01-01,{y:04}-12-31,{promise}"
         for f in range(strips) for p in range(papers) for y in years_of(p)
-    ))
-
-
-@contextmanager
-def running():
-    program, terminal = start()
-    try:
-        yield program, terminal
-    finally:
-        program.kill()
-        program.wait()
-        os.close(terminal)
+    )
+    write_records(comics(strips), circulation, contracts)
 
 
 @contextmanager
@@ -55,8 +38,7 @@ def seconds(terminal, keys, expected):
 
 
 def last_rows(count):
-    with open("contracts.csv") as file:
-        return sorted(file.readlines()[-count:])
+    return sorted(contract_lines()[-count:])
 
 
 def reload_and_renew_within(limit):
@@ -82,7 +64,7 @@ def work_per_row(strips, papers, counties, years):
     """Returns the processor time that each step takes for a row, which a busy machine spoils less."""
     # Paper 0 can renew, and the others' rows are still to come. No promise is ever broken, but
     # each has to be judged.
-    write_records(
+    write_shape(
         strips,
         papers,
         lambda p: range(counties),
@@ -117,11 +99,11 @@ def check_proportions(shape):
         assert large[step] < 4 * small[step], (shape(8), step, small, large)
 
 
-write_records(7, 2000, lambda p: [p], lambda p: range(2018, 2028))
+write_shape(7, 2000, lambda p: [p], lambda p: range(2018, 2028))
 reload_and_renew_within(3)
 renew_together(5, 6)
 
-write_records(5, 20, lambda p: range(3200), lambda p: [2027])
+write_shape(5, 20, lambda p: range(3200), lambda p: [2027])
 reload_and_renew_within(2)
 
 # Strips, papers, counties for each paper, and years. Each grows alone, and then the counties grow

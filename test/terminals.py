@@ -8,10 +8,12 @@ import struct
 import subprocess
 import termios
 import time
+from contextlib import contextmanager
 
 
-def start():
-    """Starts the program on the current folder, and returns it and its terminal."""
+@contextmanager
+def running():
+    """Runs the program on the current folder until the block ends. Gives it and its terminal."""
     terminal, child_end = pty.openpty()
     fcntl.ioctl(child_end, termios.TIOCSWINSZ, struct.pack("HHHH", 24, 80, 0, 0))
     program = subprocess.Popen(
@@ -21,7 +23,12 @@ def start():
         env={**os.environ, "TERM": "xterm"},
     )
     os.close(child_end)
-    return program, terminal
+    try:
+        yield program, terminal
+    finally:
+        program.kill()
+        program.wait()
+        os.close(terminal)
 
 
 def unspaced(output):
