@@ -54,6 +54,12 @@ pub fn texts() -> Files {
 
 pub fn syndicate() -> Syndicate { texts().records() }
 
+pub fn syndicate_with(contract_row: Str) -> Syndicate {
+  var changed = texts()
+  changed.contracts.add(contract_row)
+  changed.records()
+}
+
 // Returns the contracts that follow the sample's. All else has to be as it was.
 pub fn rows_added(now: Files) -> Text {
   sample = texts()

@@ -1,39 +1,16 @@
 // These tests type into the whole interface, with the records in sample/.
-import extra/tui
-import ./app { Prompt, Question }
+import ./app { Prompt }
 import ./load
 import ./overlap
 import ./periods
 import ./samples { records_of }
+import ./sessions {
+  Window, answer, app_with, app_with_only, sample_app, screen_after, screen_at, selection_after,
+}
 import ./terminals { down, end_key, escape, page_down, squeezed }
 import ./wording
 import ./catalog
 import ./contracts
-
-fn app_with(take syndicate: load.Syndicate) -> App {
-  App.new(syndicate, periods.parse_day("2027-02-01") else panic("that's a date"))
-}
-
-fn render(edit session: ui.Session, edit app: App) -> tui.Frame {
-  session.render((edit provider) => with ui.View = edit provider { show(edit app, "records") })
-}
-
-fn frame_after(keys: Str, take app: App) -> tui.Frame {
-  var session = ui.Session.new((100, 50))
-  _ = render(edit session, edit app)
-  session.send_keys(keys, uses_alt: false)
-  render(edit session, edit app)
-}
-
-fn screen_after(keys: Str) -> Text {
-  squeezed(frame_after(keys, app_with(samples.syndicate())).text())
-}
-
-fn selection_after(keys: Str) -> Text {
-  squeezed(ui.highlighted_text(frame_after(keys, app_with(samples.syndicate()))))
-}
-
-fn app_with_only(circulation: Str) -> App { app_with(records_of(circulation: circulation)) }
 
 test "the papers are listed with their circulation" {
   expect selection_after("") == "Alder Falls Courier"
@@ -60,13 +37,6 @@ test "picking a customer divides the catalog" {
     """)
 }
 
-fn screen_at(columns: Int, keys: Str, take app: App) -> Text {
-  var session = ui.Session.new((columns, 24))
-  _ = render(edit session, edit app)
-  session.send_keys(keys, uses_alt: false)
-  squeezed(render(edit session, edit app).text())
-}
-
 test "a customer's own contract shows as already bought, even if it ends soon or isn't alone" {
   (customer, row) = each(
     ("bugle", "Soon free Gravel Road comic Already bought. Free from 2027-03-01"),
@@ -74,7 +44,7 @@ test "a customer's own contract shows as already bought, even if it ends soon or
     ("star", "Blocked Capitol Notebook column Already bought and 1 more"),
     ("courier", "Soon free Gravel Road comic Free from 2027-03-01"),
   )
-  expect screen_at(80, "/{customer}\r\r", app_with(samples.syndicate())).contains("{row}\n")
+  expect screen_at(80, "/{customer}\r\r").contains("{row}\n")
 }
 
 test "that reason is whole in a catalog that's long enough for a scroll bar" {
@@ -108,13 +78,13 @@ test "the next customer gets its own catalog, for the editions that it prints" {
 }
 
 test "a paper with no copies on record isn't offered anything" {
-  screen = frame_after("\r", app_with_only("Star,Lake,0,0")).text()
+  screen = screen_after("\r", app_with_only("Star,Lake,0,0"))
   expect screen.contains("Star has no copies on record") and not screen.contains("Available")
 }
 
 test "empty records can be browsed" {
-  expect frame_after("\r", app_with_only("")).text().contains("There are no papers")
-  expect frame_after("\rb\r", app_with_only("Star,Lake,1,1")).text().contains("Available 0")
+  expect screen_after("\r", app_with_only("")).contains("There are no papers")
+  expect screen_after("\rb\r", app_with_only("Star,Lake,1,1")).contains("Available 0")
 }
 
 test "opening a blocked feature shows the contracts, editions and counties in the way" {
@@ -159,14 +129,9 @@ fn crowded_app() -> App {
 // Types the keys on a terminal of 80 by 24, and returns that screen and each one that follows as
 // `scroll` is pressed.
 fn scrolled_screens(keys: Str, scroll: Str, times: Int) -> Text {
-  var app = crowded_app(), session = ui.Session.new((80, 24)), seen = ""
-  _ = render(edit session, edit app)
-  session.send_keys(keys, uses_alt: false)
-  for _ in 0..=times {
-    seen.add(squeezed(render(edit session, edit app).text()))
-    session.send_keys(scroll, uses_alt: false)
-  }
-
+  var window = Window.new(crowded_app(), 80, 24)
+  var seen = squeezed(window.press(keys).text())
+  for _ in 0..times { seen.add(squeezed(window.press(scroll).text())) }
   seen
 }
 
@@ -214,30 +179,27 @@ fn app_sharing(county: Str) -> App {
 }
 
 test "a county in the way is shown with its state" {
-  screen = frame_after("\r\r", app_sharing("Washington County, Mississippi")).text()
+  screen = screen_after("\r\r", app_sharing("Washington County, Mississippi"))
   expect screen.contains("Mississippi")
 }
 
 test "every word of a county's name can be read, on both screens that list counties" {
   words = List.filled_by(each(1..=12), n => "Word{n + 10}")
-  var app = app_sharing(words.join(" ")), session = ui.Session.new((each(80, 100, 200), 24))
-  _ = render(edit session, edit app)
   (keys, figures) = each(("", "5 0"), ("\r\r", "7 5 5"))
-  session.send_keys(keys, uses_alt: false)
-  screen = squeezed(render(edit session, edit app).text())
+  screen = screen_at(each(80, 100, 200), keys, app_sharing(words.join(" ")))
   expect words.all(word => screen.contains(word))
   expect screen.lines().any(line => line.contains(words[0]) and line.ends_with(" {figures}"))
 }
 
 test "the first screen can be read in a narrow window" {
-  screen = screen_at(each(50, 60), "/star\r", app_with(samples.syndicate()))
+  screen = screen_at(each(50, 60), "/star\r")
   expect screen.contains("All counties 120,000 160,000")
     and screen.contains("Tidewater 4,000 5,000")
   expect samples.syndicate().papers.all(paper => screen.contains(paper.name))
 }
 
 test "the counties are beside the papers at 72 columns, and below them at 71" {
-  app = app_with(samples.syndicate())
+  app = sample_app()
   top = screen_at(72, "", app).lines()[0]
   expect top.contains("Pick a customer") and top.contains("Copies sold")
 
@@ -286,7 +248,7 @@ test "from 50 columns up, a county's words and figures are whole on both screens
 
 test "the last of many papers can be picked" {
   app = app_with_only(List.filled_by(90, n => "Paper {n + 10},Lake,1,1").join("\n"))
-  expect frame_after("{end_key}\r", app).text().contains("Selling to Paper 99")
+  expect screen_after("{end_key}\r", app).contains("Selling to Paper 99")
 }
 
 test "an opened feature is titled with its own name" {
@@ -301,17 +263,16 @@ test "scrolling a long catalog reaches every feature" {
 }
 
 test "the date on the screen is the first that can be sold, for every sample customer and feature" {
-  var app = app_with(samples.syndicate())
+  var app = sample_app()
   app.paper_row = each(0..6)
   app.pick_customer()
   for _ in 0..each(0, 1, 3) { app.next_term() }
   for row in 0..app.syndicate.features.size {
     app.select_feature(row)
-    (_, some(promised)) =
-      squeezed(frame_after("\r", app).text()).cut_text("could start on ") else continue
+    (_, some(promised)) = screen_after("\r", app).cut_text("could start on ") else continue
     first = periods.parse_day(promised[..10]) else panic("that isn't a date")
     for day in [first - 1, first] {
-      screen = frame_after("\rf{periods.day_text(day)}\r", app).text()
+      screen = screen_after("\rf{periods.day_text(day)}\r", app)
       expect screen.contains("Available: this sale") == (day == first)
     }
   }
@@ -413,11 +374,7 @@ test "a start after the typed last day is refused, until t picks a term again" {
 
 test "a feature comes free on the first day from which the sale could run to its typed last day" {
   added = "C-115,Gravel Road,Harbor City Star,both,2027-04-01,,both,10"
-  syndicate = load.parse(
-    samples.text("features.csv"),
-    samples.text("circulation.csv"),
-    samples.text("contracts.csv") + added,
-  )
+  syndicate = samples.syndicate_with(added)
   (keys, shown) = each(
     ("", "Soon free Gravel Road comic Free from 2027-03-01"),
     ("f2027-03-01\r", "Available Gravel Road"),
@@ -427,7 +384,7 @@ test "a feature comes free on the first day from which the sale could run to its
     ),
     ("l2027-04-15\r", "Soon free Second Helpings column Free from 2027-04-15"),
   )
-  expect squeezed(frame_after("\rl2027-03-31\r{keys}", app_with(syndicate)).text()).contains(shown)
+  expect screen_after("\rl2027-03-31\r{keys}", app_with(syndicate)).contains(shown)
 }
 
 test "a page doesn't deny that a feature is free for the first part of the sale" {
@@ -549,11 +506,11 @@ test "any keys on any screen leave a catalog that fits its sale" (
   columns: Side,
   rows: Side,
 ) {
-  var app = app_with(samples.syndicate()), session = ui.Session.new((columns, rows))
+  var window = Window.new(sample_app(), columns, rows)
   for choice in choices {
-    session.send_keys(presses[choice % presses.size], uses_alt: false)
-    _ = render(edit session, edit app)
-    app.finish_recording("Recorded")  // Or else no more keys would count.
+    _ = window.press(presses[choice % presses.size])
+    window.app.finish_recording("Recorded")  // Or else no more keys would count.
+    app = window.app
     visit = app.visit else continue
     sale = visit.catalog.sale
     expect sale.start == app.start and sale.term == app.term and sale.limit == app.limit
@@ -579,7 +536,7 @@ fn date(offset: Int) -> Text { periods.day_text(20_850 + offset) }
 test "the sale's dates change only as the salesperson asks, whatever else is done" (
   steps: [DateStep; 12],
 ) {
-  var app = app_with(samples.syndicate()), first = 0, last: Int? = none, is_typed = false
+  var app = sample_app(), first = 0, last: Int? = none, is_typed = false
   app.pick_customer()
   for step in steps {
     var start = first, is_refused = false
@@ -618,10 +575,9 @@ test "the sale's dates change only as the salesperson asks, whatever else is don
       first = start
     }
 
-    var session = ui.Session.new((100, 50))
-    _ = render(edit session, edit app)
-    session.send_keys(keys, uses_alt: false)
-    screen = squeezed(render(edit session, edit app).text())
+    var window = Window.new(app)
+    screen = squeezed(window.press(keys).text())
+    app = window.app
     app.prompt = none
     app.notice.clear()
     expect screen.contains(ends_too_soon) == is_refused
@@ -635,7 +591,7 @@ test "the sale's dates change only as the salesperson asks, whatever else is don
 test "with any typed last day, a feature comes free on the first start that makes it available" (
   last: Offset,
 ) {
-  var app = app_with(samples.syndicate())
+  var app = sample_app()
   app.pick_customer()
   answer(edit app, :first_day, date(-40))
   answer(edit app, :last_day, date(last))
@@ -656,7 +612,7 @@ test "with any customer and typed last day, a page says what trying every start 
   customer: u8,
   last: Offset,
 ) {
-  var app = app_with(samples.syndicate())
+  var app = sample_app()
   app.paper_row = customer % app.syndicate.papers.size
   app.pick_customer()
   answer(edit app, :first_day, date(-40))
@@ -674,13 +630,8 @@ test "with any customer and typed last day, a page says what trying every start 
     }
 
     app.select_feature(row)
-    expect squeezed(frame_after("\r", app).text()).contains(" in the way. {sentence}\n")
+    expect screen_after("\r", app).contains(" in the way. {sentence}\n")
   }
-}
-
-fn answer(edit app: App, question: Question, typed: Str) {
-  app.prompt = Prompt { question, typed }
-  app.submit()
 }
 
 fn listings_by_name(app: App) -> List<catalog.Listing> {
@@ -689,9 +640,7 @@ fn listings_by_name(app: App) -> List<catalog.Listing> {
 }
 
 test "a name can't send commands to the terminal" {
-  expect not frame_after(each("", "\r"), app_with_only("A\x1b[2JB,Lake,1,1"))
-    .text()
-    .contains("\x1b")
+  expect not screen_after(each("", "\r"), app_with_only("A\x1b[2JB,Lake,1,1")).contains("\x1b")
 }
 
 test "a paper that only prints on Sundays is only sold Sunday editions" {
@@ -783,18 +732,12 @@ test "the promise carries over to the next customer, and a share exactly at it i
 
 // The Bugle carries The Patient Gardener for June, with no promise.
 fn screen_with_june_carrier(keys: Str) -> Text {
-  var app = app_with(samples.syndicate())
+  var app = sample_app()
   app.pick_customer()
   answer(edit app, :limit, "20")
   added = "C-115,The Patient Gardener,Birchwood Bugle,weekday,2027-06-01,2027-06-30,none,"
-  app.reload(
-    load.parse(
-      samples.text("features.csv"),
-      samples.text("circulation.csv"),
-      samples.text("contracts.csv") + added,
-    )
-  )
-  squeezed(frame_after("/patient\r{keys}", app).text())
+  app.reload(samples.syndicate_with(added))
+  screen_after("/patient\r{keys}", app)
 }
 
 test "the promise stays through a reload and other dates, and counts in the free day" {
@@ -827,19 +770,19 @@ test "the lowest limit is for the sale's own dates" {
 }
 
 test "the limit on the screen is the lowest that can be typed, for every sample customer and feature" {
-  var app = app_with(samples.syndicate())
+  var app = sample_app()
   app.paper_row = each(0..6)
   app.pick_customer()
   for _ in 0..each(0..3) { app.next_editions() }
   for row in 0..app.syndicate.features.size {
     app.select_feature(row)
-    page = squeezed(frame_after("\r", app).text())
+    page = screen_after("\r", app)
     expect page.contains(lowest_is) == page.contains("Available: this sale")
     (_, some(rest)) = page.cut_text(lowest_is) else continue
     lowest = load.parse_limit(rest.cut('%').0) else panic("that isn't a limit")
     for units in max(lowest.units - 1, 0)..=lowest.units {
       typed = wording.percent(overlap.Hundredths.units(units))
-      screen = frame_after("\rx{typed}\r", app).text()
+      screen = screen_after("\rx{typed}\r", app)
       expect screen.contains("Available: this sale") == (units == lowest.units)
     }
   }
