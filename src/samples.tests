@@ -80,6 +80,16 @@ pub fn records_of(features: Str = "", circulation: Str = "", signed: Str = "") -
   )
 }
 
+// Loads a whole circulation.csv.
+pub fn papers_in(circulation: Str) -> List<Frozen<Paper>> {
+  load.parse(features_header, circulation, contracts_header).papers
+}
+
+pub fn circulation_mistake(circulation: Str) -> Text {
+  _ = papers_in(circulation) catch e { return "{e}" }
+  "no mistake"
+}
+
 // A spreadsheet shows none of these: control characters, a soft hyphen, zero-width characters,
 // marks of direction, and what's left of a pasted picture.
 const unseen = "\x00\x01\x1a\x1f\x7f\u{9d}\u{ad}\u{200b}\u{200e}\u{2060}\u{fe0f}\u{feff}\u{fffc}"
