@@ -104,7 +104,7 @@ test "a listing agrees with a day-by-day model" (
   is_last_day_typed: Bool,
 ) {
   horizon = 150  // Nothing starts or ends after this day.
-  press = List.filled_by(3, n => {
+  world = List.filled_by(3, n => {
     [lake, pine] = figures[n]
     paper("{n}", [("Lake", lake[0], lake[1]), ("Pine", pine[0], pine[1])])
   })
@@ -115,7 +115,7 @@ test "a listing agrees with a day-by-day model" (
     limit = overlap.Hundredths.units(2_500 * deal.limit_quarters)
     signed.push(Contract {
       id: "{number}",
-      holder: press[deal.holder],
+      holder: world[deal.holder],
       editions: deal.carried,
       period: Period { first: deal.first, last },
       promise: deal.promised.map(editions => Promise { editions, limit }),
@@ -144,7 +144,7 @@ test "a listing agrees with a day-by-day model" (
   }
 
   limit = offer.limit_quarters.map(quarters => overlap.Hundredths.units(2_500 * quarters))
-  listing = judged(signed, Sale { customer: press[0], editions: offer.sold, start, term, limit })
+  listing = judged(signed, Sale { customer: world[0], editions: offer.sold, start, term, limit })
   expect listing.obstacles.map(contract => contract.id) == in_the_way
   expect listing.free_from == free_from
   expect (listing.status is :available) == in_the_way.is_empty()

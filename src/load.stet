@@ -9,10 +9,8 @@ import ./periods { Day, Period }
 import ./sheet { Landmark, Sheet }
 import ./spellings { Spellings }
 
-// The keys are the `names.key` of each name.
-type PaperIndex = Map<Text, Paper>
-type HolderIndex = Map<Text, Frozen<Paper>>
-type FeatureIndex = Map<Text, Feature>
+// Records by the `names.key` of their names.
+type Index<T> = Map<Text, T>
 
 // Both lists are sorted by name.
 pub type Syndicate {
@@ -27,8 +25,8 @@ spec fn contract_count(features: [Feature]) -> Int {
 }
 
 // Each row of circulation has two figures, for weekdays and for Sunday.
-spec fn figure_count(press: [Paper]) -> Int {
-  press.sum(paper => paper.weekday.by_county.size + paper.sunday.by_county.size)
+spec fn figure_count(listed: [Paper]) -> Int {
+  listed.sum(paper => paper.weekday.by_county.size + paper.sunday.by_county.size)
 }
 
 // What the three files hold.
@@ -57,10 +55,10 @@ pub fn parse(features_csv: Str, circulation_csv: Str, contracts_csv: Str) -> Syn
   }
 
   var features = read_features(features_csv)
-  press = in_key_order(read_circulation(circulation_csv))
-  holders = Map.of(press, paper => (names.key(paper.name), paper))
+  all_papers = in_key_order(read_circulation(circulation_csv))
+  holders = Map.of(all_papers, paper => (names.key(paper.name), paper))
   add_contracts(contracts_csv, holders, edit features)
-  Syndicate { papers: press, features: in_key_order(features) }
+  Syndicate { papers: all_papers, features: in_key_order(features) }
 }
 
 // A record is only frozen once it's whole, since inside the view each edit of a Frozen copies all
@@ -86,13 +84,14 @@ fn is_kind(cell: Str) -> Bool { Kind.from_name(cell.lower_ascii()) is not none }
 fn is_number(cell: Str) -> Bool { cell.to_int() is not none }
 fn is_day(cell: Str) -> Bool { periods.parse_day(cell) is not none }
 
-fn read_features(text: Str) -> FeatureIndex {
+fn read_features(text: Str) -> Index<Feature> {
   claim if succeeds {
     result.size == sheet.filled_rows(text) and contract_count(result.values()) == 0
   }
 
   landmark = Landmark { column: "kind", accepts: is_kind }
-  var row = Sheet.open("features.csv", text, ["feature", "kind"], landmark), index = FeatureIndex()
+  var row = Sheet.open("features.csv", text, ["feature", "kind"], landmark)
+  var index = Index<Feature>()
   while row.next() {
     name = row.required("feature")
     kind = Kind.from_name(row.cell("kind").lower_ascii())
@@ -105,12 +104,12 @@ fn read_features(text: Str) -> FeatureIndex {
   index
 }
 
-fn read_circulation(text: Str) -> PaperIndex {
+fn read_circulation(text: Str) -> Index<Paper> {
   claim if succeeds { figure_count(result.values()) == 2 * sheet.filled_rows(text) }
 
   landmark = Landmark { column: "weekday", accepts: is_number }
   var row = Sheet.open("circulation.csv", text, ["paper", "county", "weekday", "sunday"], landmark)
-  var index = PaperIndex(), county_spellings = Map<Text, Text>()
+  var index = Index<Paper>(), county_spellings = Map<Text, Text>()
   var paper_names = Spellings.new(:paper), county_names = Spellings.new(:county)
   while row.next() {
     invariant figure_count(index.values()) + 2 * row.rows_left() == 2 * sheet.filled_rows(text)
@@ -162,7 +161,7 @@ fn read_copies(row: Sheet, column: Str) -> Copies {
   fail row.wrong_cell(column, "a whole number of copies")
 }
 
-spec fn are_held_by(features: FeatureIndex, holders: HolderIndex) -> Bool {
+spec fn are_held_by(features: Index<Feature>, holders: Index<Frozen<Paper>>) -> Bool {
   every _, feature in features {
     every contract in feature.contracts {
       holders.get(names.key(contract.holder.name)) is some(paper)
@@ -171,7 +170,7 @@ spec fn are_held_by(features: FeatureIndex, holders: HolderIndex) -> Bool {
   }
 }
 
-fn add_contracts(text: Str, holders: HolderIndex, edit features: FeatureIndex) {
+fn add_contracts(text: Str, holders: Index<Frozen<Paper>>, edit features: Index<Feature>) {
   claim if succeeds {
     contract_count(features.values())
       == contract_count((old features).values()) + sheet.filled_rows(text)
@@ -195,7 +194,7 @@ fn add_contracts(text: Str, holders: HolderIndex, edit features: FeatureIndex) {
   }
 }
 
-fn read_contract(row: Sheet, holders: HolderIndex) -> Contract {
+fn read_contract(row: Sheet, holders: Index<Frozen<Paper>>) -> Contract {
   id = row.required("contract")
   name = row.required("paper")
   holder = holders.get(names.key(name)) else fail row.mistake("{name} isn't in circulation.csv")

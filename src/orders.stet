@@ -139,7 +139,7 @@ pub fn Approval.enter(self, files: Files, before: Syndicate) -> Entry {
     panic("the new row can't be read: {e}")
   }
 
-  if after.papers != before.papers or not are_same(after.features, expected) {
+  if after.papers != before.papers or not are_equal_records(after.features, expected) {
     panic("the new row reads back as another sale")
   }
 
@@ -148,7 +148,7 @@ pub fn Approval.enter(self, files: Files, before: Syndicate) -> Entry {
 
 // This is `==`, except that it compares a holder's counties once, and not for each contract. That's
 // enough, since records have one paper for each name.
-fn are_same(features: [Frozen<Feature>], others: [Frozen<Feature>]) -> Bool {
+fn are_equal_records(features: [Frozen<Feature>], others: [Frozen<Feature>]) -> Bool {
   if features.size != others.size { return false }
 
   var compared = Set<Text>()

@@ -163,5 +163,6 @@ test "the check of a new row tells records apart just as == does" {
   )
   (one, other) = (sample.records().features, changed.features)
   expect (one == other) == (before == after)
-  expect are_same(one, other) == (one == other) and are_same(other, one) == (one == other)
+  expect are_equal_records(one, other) == (one == other)
+    and are_equal_records(other, one) == (one == other)
 }

@@ -67,30 +67,41 @@ pub fn summary(listing: Listing, sale: Sale) -> Text {
     result.starts_with("Already bought")
   }
 
-  is_promise = listing.is_kept_by_promise
-  is_bought = listing.obstacles.any(contract => contract.holder.name == sale.customer.name)
-  if listing.status is :soon and listing.free_from is some(day) {
-    if is_bought { return "Already bought. Free from {day_text(day)}" }
-    return "Free from {day_text(day)}{if is_promise { " (your promise)" } else { "" }}"
-  }
-
   first = listing.obstacles.min_by(contract => contract.period.first) else return ""
-  who: Text = if is_bought {
-    "Already bought"
-  } else if is_promise {
-    "Only your promise: {first.holder.name}"
-  } else {
-    first.holder.name
+  soon_day = if listing.status is :soon { listing.free_from } else { none }
+  match (cause(listing, sale), soon_day) {
+    (:own_contract, some(day)) => "Already bought. Free from {day_text(day)}"
+    (:own_contract, none) => "Already bought{extent(listing, sale)}"
+    (:your_promise, some(day)) => "Free from {day_text(day)} (your promise)"
+    (:your_promise, none) => "Only your promise: {first.holder.name}{extent(listing, sale)}"
+    (:rival, some(day)) => "Free from {day_text(day)}"
+    (:rival, none) => "{first.holder.name}{extent(listing, sale)}"
   }
+}
 
-  if listing.obstacles.size > 1 { return "{who} and {listing.obstacles.size - 1} more" }
+// What chiefly keeps a feature from being available.
+type Cause = own_contract | your_promise | rival
 
-  var words = who
+fn cause(listing: Listing, sale: Sale) -> Cause {
+  if listing.obstacles.any(contract => contract.holder.name == sale.customer.name) {
+    :own_contract
+  } else if listing.is_kept_by_promise {
+    :your_promise
+  } else {
+    :rival
+  }
+}
+
+// How many more contracts are in the way, or else which part of the sale the only one blocks.
+fn extent(listing: Listing, sale: Sale) -> Text {
+  [only] = listing.obstacles else return " and {listing.obstacles.size - 1} more"
+
+  var words = ""
   if listing.contested is some(editions) and editions != sale.editions {
     words.add(" ({editions.title})")
   }
 
-  if first.period.first > sale.start { words.add(", upcoming") }
+  if only.period.first > sale.start { words.add(", upcoming") }
   words
 }
 
