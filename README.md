@@ -1,66 +1,39 @@
 # Features Still for Sale
 
-A full-screen terminal program that narrows a syndicate's comics and columns to those that a newspaper can buy without intruding on another paper's exclusive territory.
+A syndicate sells the same comics and columns to many newspapers, and often promises that no rival nearby will carry them. This full-screen terminal program shows a salesperson which features a paper can still buy and what blocks the others. It also records sales and renewals.
+
+In each county, two papers share the smaller of their sales. A promise is broken if those copies add up to more than its limit, as a share of the promised paper's copies in that edition.
+
+## Try it
+Recording a sale changes contracts.csv, so run the program on a fresh copy of the sample:
 
     stet build
-    tmp/main sample --start 2027-02-01
-
-Press Enter to pick the Alder Falls Courier. The catalog divides into available, soon free (within 90 days) and blocked. Press `b` and Enter to see the contracts, editions and counties in the way of a blocked feature:
-
-    Blocked: 1 contract in the way. This sale could start on 2030-01-01.
-
-    Harbor City Star, contract C-101
-    Runs 2024-01-01 to 2029-12-31.
-    Shares 20,500 of its 120,000 weekday copies: 17.09% (limit 15%).
-      County                          Holder   Customer     Shared
-      Alder                           14,000     18,000     14,000
-      Birch                            6,000      4,500      4,500
-      Harbor                          96,000      2,000      2,000
-
-In each county, two papers share the smaller of their sales. The customer is a rival if those copies add up to more than the contract's limit, as a share of the holder's copies in that edition. NOTES.md has this and the other choices that the spec left open.
-
-## From a promise to a recorded sale
-Recording changes contracts.csv, so try it on a copy:
-
     cp -r sample tmp/records
     tmp/main tmp/records --start 2027-02-01
 
-1. Press Enter to pick the Courier, and `t` three times for 52 weeks.
-2. Press `x`, type `12.5` and press Enter. That promises the Courier that no other paper with the feature shares more than 12.5% of the Courier's copies. Ask Aunt Odile is now blocked, marked "Only your promise", since the Star carries it. Its page says:
+1. Press Enter to pick the Alder Falls Courier. The catalog divides into available, soon free (within 90 days of the sale's start) and blocked.
+2. Press `b` and Enter to see what's in the way of Barnacle Bay. Its page begins:
 
-       The lowest limit that you could promise is 100%.
+       Blocked: 1 contract in the way. This sale could start on 2030-01-01.
 
-       Harbor City Star, contract C-106
-       Runs from 2020-01-01, with no end.
-       Breaks your promise to the customer (your limit 12.5%):
-       it shares 20,500 of the customer's 24,500 weekday copies: 83.68%.
+       Harbor City Star, contract C-101
+       Runs 2024-01-01 to 2029-12-31.
+       Shares 20,500 of its 120,000 weekday copies: 17.09% (limit 15%).
+         County                          Holder   Customer     Shared
+         Alder                           14,000     18,000     14,000
+         Birch                            6,000      4,500      4,500
+         Harbor                          96,000      2,000      2,000
 
-3. In the catalog, press `/`, type `patient` and press Enter. The Patient Gardener is still available.
-4. Press `w`, check the terms, type the reference `C-115` and press Enter. The feature now shows as already bought, and contracts.csv ends with:
+3. Press Escape to go back, and `t` three times to sell for 52 weeks.
+4. Press `x`, type `12.5` and press Enter. That promises the Courier that no other paper with the feature shares more than 12.5% of its copies. Ask Aunt Odile is now blocked by "Only your promise", since the Star carries it.
+5. Press `/`, type `patient` and press Enter. The Patient Gardener is still available.
+6. Press `w`, type the reference `C-115` and press Enter to record the sale. The feature now shows as "Already bought".
+7. Press `c` and Enter to renew it for 52 more weeks. Once that's recorded, press `q` to quit. tmp/records/contracts.csv ends with:
 
        C-115,The Patient Gardener,Alder Falls Courier,both,2027-02-01,2028-01-30,both,12.5
+       C-115,The Patient Gardener,Alder Falls Courier,both,2028-01-31,2029-01-28,both,12.5
 
-A feature that's soon free is marked "(your promise)" if nothing else is in its way. A promise covers all of the sale's editions. For a promise on Sundays alone, record the weekday and Sunday sales as two rows with one reference.
-
-The sale is judged again on the files as they are when you press Enter. If they have a mistake, the feature is no longer available or the row can't be written, the screen says so and nothing changes.
-
-From Enter until there's an outcome, the screen says that it's recording, and keys do nothing, then or later. Ctrl-C still quits, and prints whether the row was recorded. The outcome stays on the screen through Enter and Escape, and any other key clears it. All of this goes for a renewal too.
-
-### Renewing a contract
-A feature that the customer's own contract is in the way of is marked "Already bought". One that's due for renewal reads like "Already bought. Free from 2027-03-01".
-
-`c`, on a feature or its page, continues the customer's contract for 52 more weeks. For the Courier, press `/`, type `dewey`, press Enter and then `c`. Check the terms, keep or change the old reference, and press Enter. contracts.csv gains:
-
-    C-110,Dewey & Decimal,Alder Falls Courier,both,2029-01-01,2029-12-30,both,20
-
-Of the customer's rows for the feature that carry any of the sale's editions, it takes the one that ends last, and on a tie the one lower in the file. So `e` chooses between a weekday row and a Sunday row. The renewal starts the day after that row ends, and has its editions and its promise. The term and the limit on your screen play no part.
-
-There's nothing to renew if the customer has no such row, if that row has no end or ended before the sale's first day, or if 52 more weeks would pass the end of the calendar. At Enter a renewal is judged like a sale, on the files as they are. It's refused if a contract is in its way, or if the old row's end or terms have changed.
-
-### Sharing the folder
-Recording saves a new contracts.csv in place of the old one, with the same permissions, so you need to be able to write both the file and its folder. Colleagues who record with this program on the same machine take turns. That isn't promised between different machines that share a network drive.
-
-Other programs don't take turns. A spreadsheet that had contracts.csv open before a sale will drop that row if you save from it, so open the file again first. A change that one saves in the instant of a recording can be lost.
+At Enter, a sale or a renewal is judged again on the files as they are then. If it can't be recorded, the screen says why and nothing is written. NOTES.md has the finer rules.
 
 ## Keys
 At first the sale is for every edition that the customer prints, starts today or on `--start`, and has no end and no promise.
@@ -81,8 +54,6 @@ At first the sale is for every edition that the customer prints, starts today or
 | `r` | Read the files again. If they have a mistake, you keep the earlier records, under a warning that stays until they load |
 | `q` | Quit |
 
-A term from `t` moves with the start. A last day that you type stays put until you use `l` or `t` again, and a start after it is refused. A feature then comes free on the first day from which the sale could run to that last day, and is blocked if there's none. A shorter sale may still be available.
-
 ## Your own records
 Put three UTF-8 CSV files in a folder, like those in sample/. The program only adds rows to contracts.csv, and never changes the other two.
 
@@ -97,62 +68,56 @@ Put three UTF-8 CSV files in a folder, like those in sample/. The program only a
 | | exclusive | The editions that the promise covers: `weekday`, `sunday`, `both` or `none` |
 | | limit | The most of the holder's copies that another buyer may share, as a percentage such as 12.5. Blank with `none` |
 
-Case and extra spaces don't matter in a name. But circulation.csv is refused, with both spellings and their lines, if it has:
-- two counties that differ only in punctuation, spaces, accents, or the word "County" or "Parish", such as "St. Louis" and "St Louis County";
-- two papers that differ only in punctuation, spaces, accents, or the word "The".
+Case and extra spaces don't matter in a name. But circulation.csv is refused if two papers or two counties are nearly alike, such as "St. Louis" and "St Louis County". If they're one, spell them alike. If they're two, add the state or the city, as in "Lake, IL" and "Lake, IN". Change a paper's name in contracts.csv too.
 
-If they're one, spell them alike. If they really are two, add the state or the city: "Lake, IL" and "Lake, IN", or "Baltimore City" and "Baltimore County". Change a paper's name in contracts.csv too.
+## Limits
+These mistakes load without a warning, and can give a wrong answer, such as offering a feature to a rival:
+- Other differences in spelling make two names, so their overlap is missed. "Saint Louis" and "St. Louis" count as two, as do "Lake" and "Lake, IL", or a name and a typo of it.
+- A feature that's listed in two spellings counts as two.
+- Two counties with one name count as one.
+- Two papers with one name count as one paper with the copies of both, so give each its own name.
+- A row of totals under a name such as "All counties", "Sum" or "Subtotals" counts as a county, which makes the paper's shared percentage too low.
+- Files have no closing line, so one that was cut short between rows, or inside its last number, loads as if it were whole.
+- Telling a note of several lines from rows that two stray quotes ran together is a guess. It can miss a hidden row that has a mistake of its own.
 
-A county with the whole word "total", "totals" or "subtotal", in any case, is refused as a row of totals. So a real county needs a name without those words.
+These records are refused, though they may be right:
+- That same guess can refuse a rare note, which loads once its lines are joined.
+- A county with the whole word "total", "totals" or "subtotal", in any case, is taken for a row of totals.
+- A closed paper needs copies on record while it has any promise, even an expired one.
 
-### What it can miss
-Each of these loads without a warning, and can get a feature offered to a rival.
-- **Other differences in spelling.** "Saint Louis" and "St. Louis" count as two, as do "Lake" and "Lake, IL", or a name and a typo of it. Their overlap is missed.
-- **Totals under another name.** A row called "All counties", "Sum" or "Subtotals" counts as a county, which makes the paper's shared percentage too low.
-- **Two papers with one name.** Two called "Daily News" in different counties are taken for one paper with the copies of both, so a rival to either can be missed. Give each its own name, such as "Alder Daily News" and "Birch Daily News".
-- **A file that was cut short.** Files have no closing line, so one that stops between rows, or inside its last number, loads as if it were whole. The contracts or copies that were cut off don't count.
-- **Rows between two stray quotes.** A note may have several lines, so telling one from rows that quotes ran together is a guess. It can miss a hidden row that has a mistake of its own, and that contract or those copies then don't count. It can also refuse a rare note, which loads once its lines are joined.
+Recording has limits too:
+- A sale's promise covers all of its editions. For a promise on Sundays alone, record the weekday and Sunday sales as two rows with one reference.
+- A weekday row and a Sunday row are renewed one at a time, with no reminder of the other. Use `e` to choose between them.
+- A reference that two papers share can't be renewed under.
+- A new row goes below any empty rows.
+- Recording saves a new contracts.csv in place of the old one, with the same permissions, so you need to be able to write both the file and its folder.
+- Recording splits a hard-linked contracts.csv in two.
+- Colleagues who record with this program on one machine take turns. That isn't promised between machines that share a network drive.
+- Other programs don't take turns. A spreadsheet that had contracts.csv open before a sale will drop that row if you save from it, and a change that it saves in the instant of a recording can be lost.
+- A change to the files isn't noticed until you press `r` or record something, and the files load.
 
 ## What's proved
-**The answers,** for any records once they're loaded, and any sale:
-- A feature is available exactly when the sale would break no contract on any of its days, and none would break its promise, including contracts that start later. Selling a paper what it has already bought counts as breaking one. The catalog lists every feature once.
-- The contracts found to be in the way are exactly those, and a feature that isn't available has at least one. The promise alone is blamed exactly when dropping it would make the feature available.
+For any loaded records and any sale, these are proved of every answer that the program gives:
+- A feature is available exactly when the sale would break no contract on any of its days, and no contract would break the sale's promise. Contracts that start later count, and so does what the customer has already bought. The catalog lists every feature once.
+- Rivalry is decided from whole copies. A rounded percentage is over a limit exactly when the true one is.
+- Another paper's Sunday-only promise neither blocks nor delays a weekday sale, though that paper's weekday editions may break your own promise.
+- The day that a feature comes free is the first on which the whole sale could start. It's soon free exactly when that's 1 to 90 days after your start.
 - A feature has a lowest limit exactly when it would be available with no promise. That limit and every higher one make it available, and no lower one does.
-- If one of the customer's own contracts is in the way, the reason for the catalog begins "Already bought". Drawing it is only tested.
-- Another paper's Sunday-only promise neither blocks nor delays a weekday sale. That paper's carrying the feature on weekdays may still break the sale's own promise.
-- Rivalry is decided from whole copies, with no rounding. The rounded percentage is over the limit exactly when the true one is.
-- The day that a feature comes free is the first on which the whole sale could start, keeping its term or its typed last day. Starting then makes it available, and no start in between does. It's soon free exactly when that's 1 to 90 days after the chosen start. A day that's written as a date reads back as the same day.
+- Your promise alone is blamed exactly when dropping it would make the feature available. If the customer's own contract is in the way, the reason begins "Already bought".
+- A feature's page has a section for each contract in the way, and for no other. A section covers just the editions in the way, and rightly blames the contract's terms, your promise or both. For a rival it lists every county where both papers sell, and those add up to the shared copies.
+- A renewal is the next 52 weeks of the customer's row that ends last, among those in any of the sale's editions, on that row's terms. It's only approved if the files still have a row that it continues.
+- A sale or a renewal is only approved if it breaks none of the feature's contracts, none of them breaks its promise, and no other paper has its reference. Approving it changes none of its terms, and recording it changes none of those of a sale that stays on your screen.
+- The only write replaces a file with one that starts with all of the old contents, which are the contracts that the row was approved on. A refusal writes nothing.
+- If the files load, there are as many records as there are rows with anything in them.
+- The catalog and the open page that the program holds are for the records last loaded and the current sale. A typed last day changes only when you give another or a term, and the promise only when you give another. A failed reload is remembered exactly until one succeeds.
 
-**An opened feature's page** has a section for every contract in the way, and for no other. It has the lowest limit, if there is one. A section covers just the editions in the way, and for each it rightly blames the contract's own terms, your promise or both. For a rival, it lists every county where both papers sell, with the copies on record, and those add up to the shared copies. The wording of the page's headings and sentences, with the dates and figures in them, is only tested.
+Two more things are checked as the program runs. Before each save, the new row has to read back as what was approved, with all other records the same. And no number may overflow or go out of range.
 
-**Recording** a sale or a renewal:
-- It's only approved if it breaks none of the feature's contracts, none of them breaks its promise, and no other paper has its reference. For a sale, the same contracts are in the way here as in the catalog.
-- Approving it doesn't change its reference, feature, customer, editions, dates or promise.
-- The program's only write is to replace a file with one that starts with all of the old contents. Those are the contracts that it was approved on. If it's refused, nothing is written.
+## What's only tested
+- **Loading.** Tests check that each record holds what its row says, in the file's order, that good files load, and that a mistake is reported with its line. They also cover stray quotes, totals, names that are too alike, and which names are the same, on which every answer depends.
+- **The screen and the keys.** Tests cover all drawing and scrolling, the catalog's order, and the rest of the wording, with its dates and figures. They check that each key does its own job, that a reload or a recording keeps your customer, and that every screen warns of a failed reload. They cover the command line and today's date too.
+- **Recording.** Tests check that what's approved is what the prompt showed, that a fair sale or renewal is approved, and that the outcome is reported with the right reason. They check that keys do nothing meanwhile, and that Ctrl-C prints the truth.
+- **Saving.** Tests check that it's contracts.csv that is replaced, whole or not at all, and only if it hasn't changed. They try a colleague's sale, a kill, a failing disk and a power cut at each step, and six real programs that record at once.
+- **Speed.** The built program is run on 150,000 contracts. Reloading and recording are timed on records of eight shapes, with no page open.
 
-Before each save, the program checks that the new row reads back as what was approved, and that all other records are the same.
-
-The rest is only tested: that the sale being approved is the one on the screen, that a fair one is approved, and that the screen then reports the outcome and counts the new row. So is that keys do nothing meanwhile, and that Ctrl-C prints the truth. So is saving: that it's contracts.csv that is replaced, whole or not at all, and only if it hasn't changed. Those tests have a colleague's sale, a kill, a failing disk and a power cut at each step, and six real programs that record at once.
-
-**Renewing:**
-- Of the customer's rows in any of the sale's editions, the one that ends last is chosen. On a tie it's the one loaded last. That this is the lower one in the file is only tested.
-- There's a renewal exactly when that row ends on or after the sale's first day, with 52 weeks of the calendar left. It runs for the next 52 weeks, with that row's paper, editions and promise.
-- It's only approved if the feature still has a row with that paper, those editions and that promise, which ends the day before it starts.
-- If your sale is still on the screen afterwards, its editions, dates and promise are unchanged.
-
-It's only tested that your sale stays on the screen, unless the customer's copies are gone from the files. So is that `c` shows this renewal, that Enter records it, and that the right reason is given when it can't be done.
-
-**Loading loses no row.** If the three files load, there's one record for each row with anything in it. That proof only counts. That each record holds what its row says, that good files are accepted, and that a mistake is reported with its line are only tested. So is deciding which names are the same paper, feature, county or reference, which every answer depends on, and refusing totals and names that are too alike. Two rows that stray quotes run together count as one in the proof, and noticing them is a tested guess.
-
-**The screen keeps up with your choices.** After any keys and reloads:
-- The catalog is for the records last loaded and the sale's current dates and promise. An open page is for the selected feature.
-- The customer's figures are from those records, and it has copies in every edition of the sale.
-- A typed last day stays the sale's last, whatever the start, until you give another last day or a term. The promise changes only when you answer the question for it.
-- The program remembers a failed reload, whether it was for `r` or a recording, exactly until one succeeds.
-
-These proofs are about what the program holds, and not about the keyboard or what's drawn. It's only tested that each key does its own job and no other, that a reload keeps the same customer, and that every screen warns of a failed reload. A change to the files isn't noticed until you press `r` or record a sale or a renewal, and they load.
-
-## What's only tested or checked
-Drawing and scrolling the screens, the catalog's order and the rest of its Why column, reading the folder and the command line, and today's date are only tested. The answers are also tested against a day-by-day model, generated records are written out and read back, and the built program is run on 150,000 contracts, with 300 for each feature. Reloading and recording are timed on records of eight shapes, and in six of them eight times the rows may not cost much more for each row. That's with no page open.
-
-The proofs say that an answer is right when it comes, and nothing about how long it takes. That nothing overflows or goes out of range is checked at run time.
+To check it all, run `stet prove --thorough` and `stet test --thorough --scripts`.
